@@ -1,0 +1,57 @@
+import ./deck { Metres }
+import ./samples { vehicle }
+
+fn clashes(vehicles: [Vehicle]) -> List<Text> {
+  segregation = Table {
+    rules: Map.of_pairs([(("fuel", "hay"), 7), (("fireworks", "fireworks"), 8)]),
+  }
+
+  deck = Deck(vehicles)
+  found = find_nose_to_tail(deck, segregation) + find_alongside(deck, segregation)
+  found.map(clash => "{clash.first.name} {clash.second.name} {clash.rule_line}")
+}
+
+// Makes a vehicle that's named after its cargo group.
+fn load(group: Str, lane: Size, front: Metres, rear: Metres) -> Vehicle {
+  vehicle(group, lane, front, rear, group: group)
+}
+
+test "a rule holds whichever group is ahead, and across any gap" {
+  expect clashes([load("fuel", 0, 0, 10), load("hay", 0, 10, 20)]) == ["fuel hay 7"]
+  expect clashes([load("fuel", 0, 90, 99), load("hay", 0, 0, 10)]) == ["hay fuel 7"]
+}
+
+test "a vehicle in between separates two in a lane" {
+  expect clashes([load("fuel", 0, 0, 10), load("car", 0, 10, 14), load("hay", 0, 14, 20)])
+    .is_empty()
+}
+
+test "a group is only kept from itself if a rule says so" {
+  expect clashes([load("fuel", 0, 0, 10), load("fuel", 0, 10, 20)]).is_empty()
+  expect clashes([load("fireworks", 0, 0, 10), load("fireworks", 1, 0, 10)])
+    == ["fireworks fireworks 8"]
+}
+
+test "a millimetre of overlap at either end is alongside" {
+  expect clashes([load("fuel", 0, 10, 20), load("hay", 1, 19.999, 30)]) == ["fuel hay 7"]
+  expect clashes([load("fuel", 0, 10, 20), load("hay", 1, 0, 10.001)]) == ["fuel hay 7"]
+}
+
+test "corner to corner isn't alongside" {
+  expect clashes([load("fuel", 0, 10, 20), load("hay", 1, 0, 10), load("hay", 1, 20, 30)])
+    .is_empty()
+}
+
+test "a long vehicle is alongside every short one, on both sides" {
+  vehicles = [
+    load("hay", 0, 2, 4),
+    load("fuel", 1, 0, 20),
+    load("hay", 2, 1, 3),
+    load("hay", 2, 9, 12),
+  ]
+  expect clashes(vehicles) == ["hay fuel 7", "fuel hay 7", "fuel hay 7"]
+}
+
+test "an empty lane separates the lanes beside it" {
+  expect clashes([load("fuel", 0, 0, 10), load("hay", 2, 0, 10)]).is_empty()
+}
