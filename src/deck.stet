@@ -40,9 +40,16 @@ pub spec fn comes_before(a: Vehicle, b: Vehicle) -> Bool {
 pub data Collision { ahead: Vehicle, behind: Vehicle }
 pub data Collisions { all: List<Collision> }
 
+pub spec fn Collision.is_among(self, vehicles: [Vehicle]) -> Bool {
+  vehicles.has(@ahead) and vehicles.has(@behind) and collide(@ahead, @behind)
+}
+
 pub fn Deck.new(vehicles: [Vehicle]) -> Deck fails Collisions {
   claim succeeds == none_collide(vehicles)
   claim if succeeds { is_permutation(result.vehicles, vehicles) }
+  claim if fails Collisions { all: pairs } {
+    not pairs.is_empty() and every pair in pairs { pair.is_among(vehicles) }
+  }
 
   in_order = vehicles.sorted_by(vehicle => (vehicle.lane, vehicle.front))
   collisions = find_collisions(in_order)
@@ -60,9 +67,7 @@ fn find_collisions(vehicles: [Vehicle]) -> List<Collision> {
   }
 
   claim result.is_empty() == none_collide(vehicles)
-  claim every pair in result {
-    vehicles.has(pair.ahead) and vehicles.has(pair.behind) and collide(pair.ahead, pair.behind)
-  }
+  claim every pair in result { pair.is_among(vehicles) }
 
   var collisions = List<Collision>(), furthest = 0
   for at, behind in vehicles {

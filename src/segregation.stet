@@ -26,16 +26,18 @@ pub spec fn are_alongside(a: Vehicle, b: Vehicle) -> Bool {
 // `first` is the one that's ahead, or in the earlier lane.
 pub data Clash { first: Vehicle, second: Vehicle, rule_line: Int }
 
+pub spec fn Clash.is_among(self, vehicles: [Vehicle], segregation: Table) -> Bool {
+  vehicles.has(@first) and vehicles.has(@second) and segregation.forbids(@first, @second)
+}
+
 pub spec fn has_pair(clashes: [Clash], a: Vehicle, b: Vehicle) -> Bool {
   any clash in clashes { clash.first == a and clash.second == b }
 }
 
 pub fn find_nose_to_tail(deck: Deck, segregation: Table) -> List<Clash> {
   claim every clash in result {
-    deck.vehicles.has(clash.first)
-      and deck.vehicles.has(clash.second)
+    clash.is_among(deck.vehicles, segregation)
       and are_nose_to_tail(clash.first, clash.second, deck.vehicles)
-      and segregation.forbids(clash.first, clash.second)
   }
 
   claim every a in deck.vehicles {
@@ -61,10 +63,7 @@ pub fn find_nose_to_tail(deck: Deck, segregation: Table) -> List<Clash> {
 
 pub fn find_alongside(deck: Deck, segregation: Table) -> List<Clash> {
   claim every clash in result {
-    deck.vehicles.has(clash.first)
-      and deck.vehicles.has(clash.second)
-      and are_alongside(clash.first, clash.second)
-      and segregation.forbids(clash.first, clash.second)
+    clash.is_among(deck.vehicles, segregation) and are_alongside(clash.first, clash.second)
   }
 
   claim every a in deck.vehicles {

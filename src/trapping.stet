@@ -7,13 +7,13 @@ pub spec fn traps(blocker: Vehicle, vehicle: Vehicle) -> Bool {
 
 pub data Trap { vehicle: Vehicle, blocker: Vehicle }
 
+pub spec fn Trap.is_among(self, vehicles: [Vehicle]) -> Bool {
+  vehicles.has(@vehicle) and vehicles.has(@blocker) and traps(@blocker, @vehicle)
+}
+
 // Names one blocker for each trapped vehicle: the nearest of those ahead that stay aboard longest.
 pub fn find_traps(deck: Deck) -> List<Trap> {
-  claim every trap in result {
-    deck.vehicles.has(trap.vehicle)
-      and deck.vehicles.has(trap.blocker)
-      and traps(trap.blocker, trap.vehicle)
-  }
+  claim every trap in result { trap.is_among(deck.vehicles) }
 
   claim every vehicle in deck.vehicles {
     every blocker in deck.vehicles {

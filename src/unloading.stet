@@ -1,0 +1,79 @@
+// Judges a loading plan by every rule, and puts a safe one's vehicles in unloading order.
+import ./deck { Collision, Deck, Vehicle, is_ahead, none_collide }
+import ./segregation { Clash, Table, are_alongside, are_nose_to_tail }
+import ./trapping { Trap, traps }
+
+pub type Fault = collision(Collision) | trap(Trap) | nose_to_tail(Clash) | alongside(Clash)
+pub data Unsafe { faults: List<Fault> }
+
+pub spec fn is_safe(vehicles: [Vehicle], rules: Table) -> Bool {
+  none_collide(vehicles) and none_trapped(vehicles) and is_segregated(vehicles, rules)
+}
+
+spec fn none_trapped(vehicles: [Vehicle]) -> Bool {
+  every a in vehicles {
+    every b in vehicles { not traps(a, b) }
+  }
+}
+
+spec fn is_segregated(aboard: [Vehicle], rules: Table) -> Bool {
+  every a in aboard {
+    every b in aboard {
+      if are_nose_to_tail(a, b, aboard) or are_alongside(a, b) { not rules.forbids(a, b) }
+    }
+  }
+}
+
+spec fn is_real(fault: Fault, vehicles: [Vehicle], rules: Table) -> Bool {
+  match fault {
+    :collision(pair) => pair.is_among(vehicles)
+    :trap(trap) => trap.is_among(vehicles)
+    :nose_to_tail(clash) =>
+      clash.is_among(vehicles, rules) and are_nose_to_tail(clash.first, clash.second, vehicles)
+    :alongside(clash) =>
+      clash.is_among(vehicles, rules) and are_alongside(clash.first, clash.second)
+  }
+}
+
+// True if the ferry never has to go back to a port, and each vehicle has a clear lane at its turn.
+pub spec fn can_be_driven(sequence: [Vehicle]) -> Bool {
+  every later in 0..sequence.size {
+    every turn in 0..later {
+      sequence[turn].port <= sequence[later].port and not is_ahead(sequence[later], sequence[turn])
+    }
+  }
+}
+
+// At each port the lanes take turns in the order they were declared, each from its exit.
+pub fn sequence(vehicles: [Vehicle], rules: Table) -> List<Vehicle> fails Unsafe {
+  claim succeeds == is_safe(vehicles, rules)
+  claim if succeeds { is_permutation(result, vehicles) and can_be_driven(result) }
+  claim if fails Unsafe { faults: reported } {
+    not reported.is_empty() and every fault in reported { is_real(fault, vehicles, rules) }
+  }
+
+  // Who is next to whom has no clear answer until the collisions are mended.
+  deck = Deck(vehicles) catch e {
+    fail Unsafe { faults: e.all.map(pair => Fault.collision(pair)) }
+  }
+
+  faults = find_faults(deck, rules)
+  if not faults.is_empty() { fail Unsafe { faults } }
+  deck.vehicles.sorted_by(vehicle => (vehicle.port, vehicle.lane, vehicle.front))
+}
+
+fn find_faults(deck: Deck, rules: Table) -> List<Fault> {
+  claim result.is_empty() == (none_trapped(deck.vehicles) and is_segregated(deck.vehicles, rules))
+  claim every fault in result { is_real(fault, deck.vehicles, rules) }
+
+  trapping.find_traps(deck).map(trap => Fault.trap(trap))
+    + segregation.find_nose_to_tail(deck, rules).map(clash => Fault.nose_to_tail(clash))
+    + segregation.find_alongside(deck, rules).map(clash => Fault.alongside(clash))
+}
+
+// The rules only look at the deck as it's loaded. That's enough, since a vehicle that keeps two
+// others apart never leaves before the one ahead of it.
+pub proof fn no_port_leaves_forbidden_neighbors(vehicles: [Vehicle], rules: Table, port: Int) {
+  require is_safe(vehicles, rules)
+  claim is_segregated(vehicles.filter(vehicle => vehicle.port > port), rules)
+}
