@@ -1,0 +1,37 @@
+fn shown(line: [u8]) -> Text {
+  words = split(line) catch e { return "error: {e.message}" }
+  words.join("|")
+}
+
+test "words are separated by any run of spaces and tabs" {
+  expect shown("") == ""
+  expect shown(" \t ") == ""
+  expect shown("  port \t Tórshavn ") == "port|Tórshavn"
+}
+
+test "quotes keep spaces and comment marks in a name" {
+  expect shown(`port "Port Ellen" "# 2"`) == "port|Port Ellen|# 2"
+}
+
+test "a comment is a whole line, or follows a # on its own" {
+  expect shown(` #port "Oban`) == ""
+  expect shown(`port Oban # the "first`) == "port|Oban"
+  expect shown("port Oban #") == "port|Oban"
+  expect shown("cargo fuel #2") == "cargo|fuel|#2"
+}
+
+test "stray quotes are refused" {
+  expect shown(`port "Oban`) == "error: a quote isn't closed"
+  expect shown(`port " "`) == "error: a name can't be blank"
+  expect shown(`port Ob"an"`) == "error: quotes have to go around a whole name"
+  expect shown(`port "Ob"an`) == "error: quotes have to go around a whole name"
+}
+
+test "a comment can't hide what looks like another line" {
+  expect shown("# rules\rsegregate fuel hay") == "error: the line has the control character U+000D"
+  expect shown("# \u{2028}segregate a b") == "error: the line has the control character U+2028"
+}
+
+test "bytes that aren't UTF-8 are refused" {
+  expect shown([0x70, 0xff]) == "error: the line isn't UTF-8 text"
+}
