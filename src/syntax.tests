@@ -1,0 +1,61 @@
+fn errors(input: Str) -> List<Text> {
+  _ = parse(input) catch e {
+    return e.problems.map(problem => "{problem.line else 0}: {problem.message}")
+  }
+
+  []
+}
+
+fn placed(position: Str, length: Str) -> Text {
+  "vehicle V lane A at {position} length {length} to Coll cargo hay"
+}
+
+test "each kind of line is read, with its line number" {
+  input = "port Coll\n\nlane A\ngroup hay # dry\nsegregate hay fuel\n{placed("1.25", "16.5")}"
+  expect parse(input) == Draft {
+    ports: [Declaration { name: "Coll", line: 1 }],
+    lanes: [Declaration { name: "A", line: 3 }],
+    groups: [Declaration { name: "hay", line: 4 }],
+    rules: [Rule { first: "hay", second: "fuel", line: 5 }],
+    vehicles: [
+      Entry { name: "V", line: 6, lane: "A", front: 1.25, rear: 17.75, port: "Coll", group: "hay" },
+    ],
+  }
+}
+
+test "a file from Windows reads the same" {
+  expect parse("\u{feff}port Coll\r\nlane A\r\n") == parse("port Coll\nlane A\n")
+}
+
+test "every line that can't be read is reported" {
+  hint = "with quotes around any name that has spaces"
+  expect errors("prot Coll\nlane A\nport Port Ellen\nsegregate a b c\ngroup \"hay") == [
+    "1: expected port, lane, group, segregate or vehicle, but found \"prot\"",
+    "3: expected `port NAME`, {hint}",
+    "4: expected `segregate GROUP GROUP`, {hint}",
+    "5: a quote isn't closed",
+  ]
+}
+
+test "a vehicle needs each of its parts, and nothing more" {
+  input = each(
+    "vehicle V lane A at 0 length 5 to Coll",
+    "vehicle V lane A length 5 at 0 to Coll cargo hay",
+    "vehicle V lane A at 0 length 5 to Coll cargo hay fuel",
+  )
+  expect errors(input) is [only] and only.starts_with("1: expected `vehicle NAME lane LANE at")
+}
+
+test "a distance is never rounded or guessed" {
+  word = each("-1", "+1", "1e3", "4,5", "4m", "1.2.3", ".", "0.0001", "99999999999999999999")
+  advice = "\"{word}\": write metres to at most 3 decimals, as in 16.5"
+  expect errors(placed(word, "5")) == ["1: can't read the position {advice}"]
+  expect errors(placed("5", word)) == ["1: can't read the length {advice}"]
+}
+
+test "a vehicle has some length, and a rear that can be measured" {
+  expect errors(placed("0", "0.001")).is_empty()
+  expect errors(placed("0", "0.000")) == ["1: the length has to be more than 0"]
+  expect errors(placed("9000000000000000", "9000000000000000"))
+    == ["1: the position and the length add up to too much"]
+}
