@@ -4,3 +4,7 @@
 pub data Problem { line: Int?, message: Text }
 
 pub data Rejected { problems: List<Problem> }
+
+pub fn Rejected.in_line_order(problems: [Problem]) -> Rejected {
+  Rejected { problems: problems.sorted_by(problem => problem.line else 0) }
+}

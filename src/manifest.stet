@@ -1,0 +1,149 @@
+// Looks up a Draft's names, so that only declared ports, lanes and cargo groups get any further.
+import unicode
+import ./deck { Vehicle }
+import ./problems { Problem, Rejected }
+import ./segregation { Table }
+import ./syntax { Declaration, Draft, Entry, Rule }
+
+// A vehicle's port and lane are indexes into these lists.
+pub data Manifest {
+  ports: List<Declaration>,
+  lanes: List<Declaration>,
+  rules: Table,
+  vehicles: List<Vehicle>,
+}
+
+spec fn declares(declarations: [Declaration], name: Text) -> Bool {
+  any declaration in declarations { declaration.name == name }
+}
+
+spec fn is_declared_at(declarations: [Declaration], at: Int, name: Text) -> Bool {
+  0 <= at < declarations.size and declarations[at].name == name
+}
+
+pub spec fn all_groups_declared(draft: Draft) -> Bool {
+  draft.vehicles.all(entry => declares(draft.groups, entry.group))
+    and draft.rules.all(
+      rule => declares(draft.groups, rule.first) and declares(draft.groups, rule.second)
+    )
+}
+
+spec fn stands_for(vehicle: Vehicle, entry: Entry, draft: Draft) -> Bool {
+  vehicle.name == entry.name
+    and vehicle.line == entry.line
+    and vehicle.group == entry.group
+    and vehicle.front == entry.front
+    and vehicle.rear == entry.rear
+    and is_declared_at(draft.lanes, vehicle.lane, entry.lane)
+    and is_declared_at(draft.ports, vehicle.port, entry.port)
+}
+
+// True if no vehicle or rule was lost, added or changed on its way from the draft.
+pub spec fn Manifest.is_true_to(self, draft: Draft) -> Bool {
+  @ports == draft.ports
+    and @lanes == draft.lanes
+    and has_same_rules(@rules, draft.rules)
+    and @vehicles.size == draft.vehicles.size
+    and every at in 0..@vehicles.size { stands_for(@vehicles[at], draft.vehicles[at], draft) }
+}
+
+spec fn has_same_rules(built: Table, rules: [Rule]) -> Bool {
+  rules.all(rule => built.rules.has((rule.first, rule.second)))
+    and every groups, line in built.rules {
+      rules.has(Rule { first: groups.0, second: groups.1, line })
+    }
+}
+
+pub fn resolve(draft: Draft) -> Manifest fails Rejected {
+  claim if succeeds { all_groups_declared(draft) and result.is_true_to(draft) }
+
+  ports = index_by_name(draft.ports)
+  lanes = index_by_name(draft.lanes)
+  problems = bad_declarations(draft)
+    + undeclared("port", ports, draft.vehicles.map(entry => (entry.port, entry.line)))
+    + undeclared("lane", lanes, draft.vehicles.map(entry => (entry.lane, entry.line)))
+    + undeclared_groups(draft)
+  if not problems.is_empty() { fail Rejected.in_line_order(problems) }
+
+  vehicles = draft.vehicles.map(entry => Vehicle {
+    name: entry.name,
+    line: entry.line,
+    lane: lanes.get(entry.lane) else panic("every lane was found above"),
+    front: entry.front,
+    rear: entry.rear,
+    port: ports.get(entry.port) else panic("every port was found above"),
+    group: entry.group,
+  })
+
+  Manifest { ports: draft.ports, lanes: draft.lanes, rules: table_of(draft.rules), vehicles }
+}
+
+fn index_by_name(declarations: [Declaration]) -> Map<Text, Size> {
+  claim every name, at in result { is_declared_at(declarations, at, name) }
+  claim every declaration in declarations { result.has(declaration.name) }
+
+  var index = Map<Text, Size>()
+  for at, declaration in declarations { index[declaration.name] = at }
+  index
+}
+
+fn table_of(rules: [Rule]) -> Table {
+  claim has_same_rules(result, rules)
+
+  var lines = Map<(Text, Text), Int>()
+  for rule in rules { lines[(rule.first, rule.second)] = rule.line }
+  Table { rules: lines }
+}
+
+// A misspelled group in a rule matters as much as one on a vehicle, since it would void the rule.
+fn undeclared_groups(draft: Draft) -> List<Problem> {
+  claim result.is_empty() == all_groups_declared(draft)
+
+  groups = index_by_name(draft.groups)
+  undeclared("cargo group", groups, draft.vehicles.map(entry => (entry.group, entry.line)))
+    + undeclared("cargo group", groups, draft.rules.map(rule => (rule.first, rule.line)))
+    + undeclared("cargo group", groups, draft.rules.map(rule => (rule.second, rule.line)))
+}
+
+fn undeclared(kind: Str, index: Map<Text, Size>, mentions: [(Text, Int)]) -> List<Problem> {
+  claim result.is_empty() == every mention in mentions { index.has(mention.0) }
+
+  mentions
+    .filter(((name, _)) => not index.has(name))
+    .map(((name, line)) => Problem { line, message: "the {kind} \"{name}\" is never declared" })
+}
+
+fn bad_declarations(draft: Draft) -> List<Problem> {
+  var problems = List<Problem>()
+  if draft.ports.is_empty() {
+    problems.push(Problem { line: none, message: "no port is declared" })
+  }
+
+  if draft.lanes.is_empty() {
+    problems.push(Problem { line: none, message: "no lane is declared" })
+  }
+
+  vehicles = draft.vehicles.map(entry => Declaration { name: entry.name, line: entry.line })
+  problems
+    + repeats("port", draft.ports)
+    + repeats("lane", draft.lanes)
+    + repeats("cargo group", draft.groups)
+    + repeats("vehicle", vehicles)
+}
+
+// Names that differ only in case count as repeats. If `Fuel` and `fuel` could both be declared, a
+// rule about one would seem to cover the other.
+fn repeats(kind: Str, declarations: [Declaration]) -> List<Problem> {
+  var problems = List<Problem>(), first_lines = Map<Text, Int>()
+  for declaration in declarations {
+    key = unicode.name_key(declaration.name)
+    if first_lines.get(key) is some(first_line) {
+      message = "the {kind} \"{declaration.name}\" is already declared on line {first_line}"
+      problems.push(Problem { line: declaration.line, message })
+    } else {
+      first_lines[key] = declaration.line
+    }
+  }
+
+  problems
+}

@@ -1,0 +1,46 @@
+const header = "port Coll\nport Tiree\nlane A\nlane B\ngroup hay\n"
+
+fn errors(input: Str) -> List<Text> {
+  draft = syntax.parse(input) catch _ { panic("the test's manifest can't be read") }
+  _ = resolve(draft) catch e {
+    return e.problems.map(problem => "{problem.line else 0}: {problem.message}")
+  }
+
+  []
+}
+
+test "ports and lanes are numbered as they're declared, even after their use" {
+  manifest = resolve(syntax.parse("vehicle V lane B at 0 length 5 to Tiree cargo hay\n{header}"))
+  expect manifest.vehicles is [only] and only.lane == 1 and only.port == 1
+}
+
+test "a vehicle's port, lane and cargo group have to be declared, with the same spelling" {
+  expect errors("{header}vehicle V lane C at 0 length 5 to Mull cargo Hay") == [
+    `6: the port "Mull" is never declared`,
+    `6: the lane "C" is never declared`,
+    `6: the cargo group "Hay" is never declared`,
+  ]
+}
+
+test "a rule doesn't declare its groups" {
+  expect errors("{header}segregate hay feul\nsegregate gas hay")
+    == [`6: the cargo group "feul" is never declared`, `7: the cargo group "gas" is never declared`]
+}
+
+test "no name is declared twice, even in another case" {
+  vehicle = "vehicle V lane A at 0 length 5 to Coll cargo hay"
+  expect errors("{header}group HAY\nlane B\nport Coll\n{vehicle}\n{vehicle}") == [
+    `6: the cargo group "HAY" is already declared on line 5`,
+    `7: the lane "B" is already declared on line 4`,
+    `8: the port "Coll" is already declared on line 1`,
+    `10: the vehicle "V" is already declared on line 9`,
+  ]
+}
+
+test "a rule may be repeated, and different kinds of thing may share a name" {
+  expect errors("{header}group A\nsegregate hay A\nsegregate hay A\nsegregate A hay").is_empty()
+}
+
+test "an empty file is no manifest" {
+  expect errors("") == ["0: no port is declared", "0: no lane is declared"]
+}
