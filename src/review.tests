@@ -1,0 +1,63 @@
+const header = """
+  port Coll
+  port "Port Ellen"
+  port Tiree
+  lane A
+  lane B
+  group cars
+  group fuel
+  group hay
+  segregate fuel hay
+  """
+
+// The vehicles begin on line 10.
+fn verdict(vehicles: [Str]) -> Text {
+  review("{header}\n{vehicles.join("\n")}") catch e {
+    e.problems.map(problem => "{problem.line else 0}: {problem.message}").join("\n")
+  }
+}
+
+test "the sequence lists every port, and numbers the vehicles that leave there" {
+  expect verdict([
+    `vehicle Tanker lane A at 100 length 12 to Tiree cargo fuel`,
+    `vehicle "SK21 ABC" lane B at 0 length 4.284 to Coll cargo cars`,
+    `vehicle Van lane A at 10.50 length 6 to Coll cargo cars`,
+  ]) == """
+    Coll: 2 vehicles
+      1.  Van       lane A  10.5 m  cars
+      2.  SK21 ABC  lane B     0 m  cars
+
+    Port Ellen: 0 vehicles
+
+    Tiree: 1 vehicle
+      1.  Tanker  lane A  100 m  fuel
+
+    """
+}
+
+test "faults are given in line order, and name the other lines that are involved" {
+  expect verdict([
+    "vehicle Bales lane B at 11 length 1 to Coll cargo hay",
+    "vehicle Straw lane A at 20 length 8 to Coll cargo hay",
+    "vehicle Tanker lane A at 0 length 12 to Tiree cargo fuel",
+  ]) == """
+    10: Bales (hay) is alongside Tanker (fuel, line 12), which line 9 forbids
+    11: Straw (for Coll) is trapped behind Tanker (for Tiree, line 12)
+    11: Straw (hay) is nose to tail with Tanker (fuel, line 12), which line 9 forbids
+    """
+}
+
+test "a collision gives both vehicles' extents" {
+  expect verdict([
+    "vehicle Car lane A at 5.5 length 4 to Coll cargo cars",
+    "vehicle Van lane A at 0 length 6 to Coll cargo cars",
+  ]) == "10: Car (5.5 m to 9.5 m) overlaps Van (0 m to 6 m, line 11) in lane A"
+}
+
+test "a vehicle that can't be read doesn't make neighbors of the two around it" {
+  expect verdict([
+    "vehicle Tanker lane A at 0 length 12 to Coll cargo fuel",
+    "vehicle Car lane A at 12 length 0 to Coll cargo cars",
+    "vehicle Straw lane A at 20 length 8 to Coll cargo hay",
+  ]) == "11: the length has to be more than 0"
+}
