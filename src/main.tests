@@ -1,4 +1,5 @@
 // These tests run the real main on a simulated machine.
+import tasks
 import server/scenarios { CommandResult, run_command, start_command, write_file }
 
 const islands: Str = embed "../examples/islands.manifest"
@@ -68,4 +69,16 @@ test "a sequence that can't be written exits with 3" with scenarios {
     process.close_output()
     expect process.wait_for_exit(1m) == 3
   })
+}
+
+// Changes one byte of the sample, or cuts it off there.
+test "a damaged manifest passes or is rejected with a reason" (position: u16, new_byte: u8?) {
+  var input = copy islands.bytes
+  index = Int(position) % input.size
+  if new_byte is some(byte) { input[index] = byte } else { input.truncate(index) }
+  answer_size = tasks.isolated(
+    limits: tasks.Limits { cpu: :total(1s), memory: 1 << 28 },
+    () => review.review(input).size catch e { e.problems.size },
+  )
+  expect answer_size > 0
 }
