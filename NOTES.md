@@ -24,3 +24,17 @@ Where the spec is silent, this is what the program does until the owner says oth
    another is still in its way.
 6. A sound manifest is never rejected, and every error points to a line that is at fault.
 7. No line is skipped or guessed at: what can't be read rejects the manifest.
+
+## Other rules that a user would notice
+
+- Errors come in rounds, and only the first round that has any is printed, in line order: lines that
+  can't be read, then names, then vehicles that overlap, then traps and forbidden neighbors.
+- A trapped vehicle gets one error. It names the nearest of the vehicles ahead that stay longest.
+- A forbidden pair gets one error, on the line of the vehicle that's behind or in the later lane.
+- Two ports, lanes, groups or vehicles can't share a name, even if its case differs. A `segregate`
+  line may be repeated.
+- Statements may come in any order, and a name may be used above its declaration.
+- A manifest needs a port and a lane, but may have no vehicles.
+- Bumpers may touch. A length has to be more than 0, and a position can't be negative.
+- A control character or a text direction mark rejects its line, even in a comment. Tabs, CR LF line
+  endings and a byte order mark are fine.
