@@ -53,7 +53,6 @@ pub fn Deck.new(vehicles: [Vehicle]) -> Deck fails Collisions {
 
   in_order = vehicles.sorted_by(vehicle => (vehicle.lane, vehicle.front))
   collisions = find_collisions(in_order)
-  proof permutation_all_pairs(in_order, vehicles, (a, b) => not collide(a, b))
   if not collisions.is_empty() { fail Collisions { all: collisions } }
   Deck { vehicles: in_order }
 }

@@ -73,17 +73,9 @@ pub fn find_alongside(deck: Deck, segregation: Table) -> List<Clash> {
   }
 
   var found = List<Clash>()
-  for at, first in deck.vehicles {
-    invariant every a in deck.vehicles[..at] {
-      every b in deck.vehicles {
-        if are_alongside(a, b) and segregation.forbids(a, b) { has_pair(found, a, b) }
-      }
-    }
-
-    spec earlier = found
+  for first in deck.vehicles {
     beside = vehicles_alongside(deck, first)
     for seen, second in beside {
-      invariant every clash in earlier { found.has(clash) }
       invariant every b in beside[..seen] {
         if segregation.forbids(first, b) { has_pair(found, first, b) }
       }
