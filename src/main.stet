@@ -1,7 +1,6 @@
 // The command: reads one manifest, and prints its unloading sequence or why it's rejected.
 import cli
 import io
-import system
 import ./problems { Rejected }
 import ./review
 
