@@ -29,6 +29,8 @@ Where the spec is silent, this is what the program does until the owner says oth
 
 - Errors come in rounds, and only the first round that has any is printed, in line order: lines that
   can't be read, then names, then vehicles that overlap, then traps and forbidden neighbors.
+- A vehicle gets one error if its front is on deck that another in its lane already covers. It names
+  the one that reaches furthest back. Of two at the same position, the later line is blamed.
 - A trapped vehicle gets one error. It names the nearest of the vehicles ahead that stay longest.
 - A forbidden pair gets one error, on the line of the vehicle that's behind or in the later lane.
 - Two ports, lanes, groups or vehicles can't share a name, even if its case differs. A `segregate`

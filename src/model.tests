@@ -1,150 +1,203 @@
 // Compares the whole program, from text to text, with a slow model that's written from the spec's
-// words. The model draws the deck as a grid of one-metre cells, and shares no code with the
-// program.
+// words. The model cuts the deck into cells at every bumper, and shares no code with the program.
 import random
 import ./review
 
 const ports: List<Text> = ["Tiree", "Coll", "Oban"]  // Calling order isn't alphabetical order.
 const lanes: List<Text> = ["port", "middle", "starboard"]
 const groups: List<Text> = ["cars", "fuel", "hay", "gas"]
-const deck_length = 16
 
-data Parked { lane: Int, at: Int, length: Int, port: Int, group: Int }
-data Plan { vehicles: List<Parked>, rules: List<(Int, Int)> }
+// Distances are in millimetres.
+data Parked { name: Text = "", line: Int = 0, lane: Int, at: Int, end: Int, port: Int, group: Int }
+data Apart { line: Int = 0, first: Int, second: Int }
+data Plan { vehicles: List<Parked> = [], rules: List<Apart> = [] }
+
+// Mostly a whole metre or a millimetre from one, so that bumpers often touch or just overlap.
+fn random_distance(edit rng: random.Rng, low: Int, high: Int) -> Int {
+  1000 * rng.between(low, high) + match rng.below(8) {
+    0 => -1
+    1 => 1
+    2 => rng.below(1000)
+    else => 0
+  }
+}
 
 fn random_plan(edit rng: random.Rng) -> Plan {
-  var plan = Plan { vehicles: [], rules: [] }
-  for _ in 0..rng.below(3) { plan.rules.push((rng.below(4), rng.below(4))) }
+  var plan = Plan {}
+  for _ in 0..rng.below(4) {
+    plan.rules.push(Apart { first: rng.below(4), second: rng.below(4) })
+  }
 
   // Most lanes are loaded sensibly, or hardly any plan would pass.
   for lane in 0..3 {
     var at = 0, port = 0
-    for _ in 0..rng.below(4) {
-      at += if at > 0 and rng.below(20) == 0 { -1 } else { rng.below(3) }
-      port = if rng.below(6) == 0 { rng.below(3) } else { min(port + rng.below(2), 2) }
-      length = 1 + rng.below(3)
-      plan.vehicles.push(Parked { lane, at, length, port, group: rng.below(4) })
-      at += length
+    is_careless = rng.below(10) == 0
+    for _ in 0..rng.below(5) {
+      gap = random_distance(edit rng, if is_careless { -3 } else { 0 }, 1)
+      at = max(at + if is_careless { gap } else { gap.abs() }, 0)
+      if rng.below(40) == 0 { at = max(at - 1, 0) }
+      port = if rng.below(8) == 0 { rng.below(3) } else { min(port + rng.below(2), 2) }
+      end = at + random_distance(edit rng, 1, 4)
+      plan.vehicles.push(Parked { lane, at, end, port, group: rng.below(4) })
+      at = end
     }
   }
 
   rng.shuffle(edit plan.vehicles)
+  for index, edit v in plan.vehicles {
+    v.name = "V{index + 1}"
+    v.line = index + 1
+  }
+
+  for index, edit rule in plan.rules { rule.line = plan.vehicles.size + index + 1 }
   plan
 }
 
-// Vehicle n is named Vn, and is on line n.
+fn metres(millimetres: Int) -> Text {
+  "{millimetres / 1000}.{(millimetres % 1000).zero_pad(3)}".trim_end_chars("0").trim_suffix(".")
+}
+
 fn manifest_text(plan: Plan) -> Text {
   var text = ""
-  for index, v in plan.vehicles {
-    text += "vehicle V{index + 1} lane {lanes[v.lane]} at {v.at} length {v.length}"
+  for v in plan.vehicles {
+    text += "vehicle {v.name} lane {lanes[v.lane]} at {metres(v.at)} length {metres(v.end - v.at)}"
     text += " to {ports[v.port]} cargo {groups[v.group]}\n"
   }
 
-  for (a, b) in plan.rules { text += "segregate {groups[a]} {groups[b]}\n" }
+  for rule in plan.rules {
+    text += "segregate {groups[rule.first]} {groups[rule.second]}\n"
+  }
+
   for port in ports { text += "port {port}\n" }
   for lane in lanes { text += "lane {lane}\n" }
   for group in groups { text += "group {group}\n" }
   text
 }
 
-// Returns the lines of the vehicles that cover a cell.
-fn Plan.occupants(self, lane: Int, cell: Int) -> List<Int> {
-  var lines = List<Int>()
-  for index, v in @vehicles {
-    if v.lane == lane and v.at <= cell < v.at + v.length { lines.push(index + 1) }
+// Returns where each cell starts. A vehicle covers all of a cell or none of it.
+fn Plan.cells(self) -> List<Int> { @vehicles.flat_map(v => [v.at, v.end]).sorted() }
+
+fn Plan.occupants(self, lane: Int, cell: Int) -> List<Parked> {
+  @vehicles.filter(v => v.lane == lane and v.at <= cell < v.end)
+}
+
+// Returns the vehicles in a lane, as they're met on a walk from its exit.
+fn Plan.queue(self, lane: Int) -> List<Parked> {
+  var met = List<Parked>()
+  for cell in @cells() {
+    for v in @occupants(lane, cell) { met.push_unique(v) }
   }
 
-  lines
+  met
 }
 
-// Returns the lines of the vehicles in a lane, as they're met on a walk from its exit.
-fn Plan.queue(self, lane: Int) -> List<Int> {
-  var lines = List<Int>()
-  for cell in 0..deck_length { lines.append(@occupants(lane, cell)) }
-  lines.dedup()
-  lines
-}
+// Each error is a line and a message.
+type Errors = List<(Int, Text)>
 
-fn Plan.has_collision(self) -> Bool {
-  for lane in 0..3 {
-    for cell in 0..deck_length {
-      if @occupants(lane, cell).size > 1 { return true }
+// Parks the vehicles one by one, and blames each whose place is already taken.
+fn Plan.check_overlaps(self, edit errors: Errors) {
+  for lane, name in lanes {
+    queue = @queue(lane)
+    for turn, v in queue {
+      in_the_way = queue[..turn].filter(other => @occupants(lane, v.at).has(other))
+      if in_the_way.min_by(other => -other.end) is some(other) {
+        ahead = "{other.name} ({extent(other)}, line {other.line})"
+        errors.push((v.line, "{v.name} ({extent(v)}) overlaps {ahead} in lane {name}"))
+      }
     }
   }
-
-  false
 }
 
-fn Plan.forbids(self, line: Int, other_line: Int) -> Bool {
-  pair = (@vehicles[line - 1].group, @vehicles[other_line - 1].group)
-  @rules.has(pair) or @rules.has((pair.1, pair.0))
-}
+fn extent(v: Parked) -> Text { "{metres(v.at)} m to {metres(v.end)} m" }
 
 // Sails the route, and returns a line for each port and each vehicle that can drive off there.
 // A vehicle that misses its port is added to `errors`, and is towed away when its lane clears.
-fn Plan.sail(self, edit errors: Set<Text>) -> List<Text> {
+fn Plan.sail(self, edit errors: Errors) -> List<Text> {
   var queues = List.filled_by(3, lane => @queue(lane)), log = List<Text>()
   for port, name in ports {
-    log.push("{name}:")
+    var rows = List<Text>()
     for edit queue in queues {
-      while queue.first() is some(line) and @vehicles[line - 1].port <= port {
-        if @vehicles[line - 1].port < port { errors.add("{line} trapped") }
-        log.push("V{line}")
-        queue.remove(0)
+      var last_to_drive: Parked? = none
+      while queue.size > 0 and queue[0].port <= port {
+        v = queue.remove(0)
+        place = "lane {lanes[v.lane]} {metres(v.at)} m"
+        rows.push("{rows.size + 1}. {v.name} {place} {groups[v.group]}")
+        if v.port == port {
+          last_to_drive = v
+        } else {
+          other = last_to_drive else panic("something kept it aboard")
+          blocker = "{other.name} (for {name}, line {other.line})"
+          errors.push((v.line, "{v.name} (for {ports[v.port]}) is trapped behind {blocker}"))
+        }
       }
     }
+
+    if port > 0 { log.push("") }
+    log.push("{name}: {rows.size} {if rows.size == 1 { "vehicle" } else { "vehicles" }}")
+    log.append(rows)
   }
 
   log
 }
 
-fn Plan.check_neighbors(self, edit errors: Set<Text>) {
+// A rule is named by its groups, since an error may give any of the lines that state it.
+fn rule_name(a: Int, b: Int) -> Text { "rule {min(a, b)}-{max(a, b)}" }
+
+fn Plan.check_pair(self, v: Parked, relation: Str, other: Parked, edit errors: Errors) {
+  name = rule_name(v.group, other.group)
+  if @rules.any(rule => rule_name(rule.first, rule.second) == name) {
+    neighbor = "{other.name} ({groups[other.group]}, line {other.line})"
+    message = "{v.name} ({groups[v.group]}) is {relation} {neighbor}, which {name} forbids"
+    errors.push_unique((v.line, message))
+  }
+}
+
+fn Plan.check_neighbors(self, edit errors: Errors) {
   for lane in 0..3 {
     queue = @queue(lane)
     for at in 1..queue.size {
-      if @forbids(queue[at], queue[at - 1]) { errors.add("{queue[at]} nose V{queue[at - 1]}") }
+      @check_pair(queue[at], "nose to tail with", queue[at - 1], edit errors)
     }
 
-    for cell in 0..deck_length {
+    for cell in @cells() {
       if @occupants(lane, cell) is [left] and @occupants(lane + 1, cell) is [right] {
-        if @forbids(left, right) { errors.add("{right} alongside V{left}") }
+        @check_pair(right, "alongside", left, edit errors)
       }
     }
   }
 }
 
+fn shown(errors: Errors) -> List<Text> {
+  errors.sorted().map(((line, message)) => "{line}: {message}")
+}
+
 fn expected_verdict(plan: Plan) -> List<Text> {
-  if plan.has_collision() { return ["overlaps"] }
-  var errors = Set<Text>()
+  var errors = Errors()
+  plan.check_overlaps(edit errors)
+  if not errors.is_empty() { return shown(errors) }
   log = plan.sail(edit errors)
   plan.check_neighbors(edit errors)
-  if errors.is_empty() { log } else { errors.keys().sorted() }
+  if errors.is_empty() { log } else { shown(errors) }
 }
 
-// Cuts the program's answer down to the model's words.
+// Returns the program's whole answer, without the padding that lines up its columns.
 fn actual_verdict(plan: Plan) -> List<Text> {
   printed = review.review(manifest_text(plan)) catch e {
-    if e.problems.all(problem => problem.message.contains("overlaps")) { return ["overlaps"] }
-    return e.problems.map(problem => "{problem.line else 0} {gist(problem.message)}").sorted()
+    errors = e.problems.map(problem => (problem.line else 0, plan.naming_rules(problem.message)))
+    if not errors.map(error => error.0).is_sorted() { return ["the errors aren't in line order"] }
+    return shown(errors)
   }
 
-  var log = List<Text>()
-  for line in printed.lines() {
-    if line.words().list() is [first, second, ..] {
-      log.push(if first.ends_with(":") { first } else { second })
-    }
-  }
-
-  log
+  printed.lines().map(line => line.words().list().join(" "))
 }
 
-fn gist(message: Str) -> Text {
-  match message.words().list() {
-    [_, _, _, "is", "trapped", ..] => "trapped"
-    [_, _, "is", "nose", "to", "tail", "with", other, ..] => "nose {other}"
-    [_, _, "is", "alongside", other, ..] => "alongside {other}"
-    else => message
+fn Plan.naming_rules(self, message: Str) -> Text {
+  var text: Text = message
+  for rule in @rules {
+    text = text.replace("line {rule.line} forbids", "{rule_name(rule.first, rule.second)} forbids")
   }
+
+  text
 }
 
 test "the program agrees with the model" (seed: u64) {
@@ -164,4 +217,6 @@ test "the random plans reach every kind of verdict" {
   for kind in ["Tiree:", "overlaps", "trapped", "nose", "alongside"] {
     expect verdicts.count(verdict => verdict.contains(kind)) >= 20
   }
+
+  expect verdicts.count(verdict => verdict.count("overlaps") > 1) >= 20
 }
