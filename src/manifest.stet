@@ -100,9 +100,10 @@ fn undeclared_groups(draft: Draft) -> List<Problem> {
   claim result.is_empty() == all_groups_declared(draft)
 
   groups = index_by_name(draft.groups)
+  with_two_groups = draft.rules.filter(rule => rule.second != rule.first)
   undeclared("cargo group", groups, draft.vehicles.map(entry => (entry.group, entry.line)))
     + undeclared("cargo group", groups, draft.rules.map(rule => (rule.first, rule.line)))
-    + undeclared("cargo group", groups, draft.rules.map(rule => (rule.second, rule.line)))
+    + undeclared("cargo group", groups, with_two_groups.map(rule => (rule.second, rule.line)))
 }
 
 fn undeclared(kind: Str, index: Map<Text, Size>, mentions: [(Text, Int)]) -> List<Problem> {

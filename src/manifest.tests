@@ -27,6 +27,10 @@ test "a rule doesn't declare its groups" {
     == [`6: the cargo group "feul" is never declared`, `7: the cargo group "gas" is never declared`]
 }
 
+test "a rule that names one undeclared group twice gets one error" {
+  expect errors("{header}segregate feul feul") == [`6: the cargo group "feul" is never declared`]
+}
+
 test "no name is declared twice, even in another case" {
   vehicle = "vehicle V lane A at 0 length 5 to Coll cargo hay"
   expect errors("{header}group HAY\nlane B\nport Coll\n{vehicle}\n{vehicle}") == [
