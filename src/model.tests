@@ -3,14 +3,22 @@
 import random
 import ./review
 
-const ports: List<Text> = ["Tiree", "Coll", "Oban"]  // Calling order isn't alphabetical order.
-const lanes: List<Text> = ["port", "middle", "starboard"]
-const groups: List<Text> = ["cars", "fuel", "hay", "gas"]
+// These look like keywords, comments, numbers or each other, or they need quotes.
+const names: List<Text> = ["port", "lane", "cargo", "segregate", "#", "#2", "a # b", "4.5", "1."]
+  + ["Tiree", "Tire", "Castle Bay", "Tórshavn", "Torshavn", "干草", "it's", `a\b`, `{n}`]
 
 // Distances are in millimetres.
 data Parked { name: Text = "", line: Int = 0, lane: Int, at: Int, end: Int, port: Int, group: Int }
 data Apart { line: Int = 0, first: Int, second: Int }
-data Plan { vehicles: List<Parked> = [], rules: List<Apart> = [] }
+
+data Plan {
+  ports: List<Text>,
+  lanes: List<Text>,
+  groups: List<Text>,
+  vehicles: List<Parked> = [],
+  rules: List<Apart> = [],
+  statements: List<List<Text>> = [],  // The words of each line.
+}
 
 // Mostly a whole metre or a millimetre from one, so that bumpers often touch or just overlap.
 fn random_distance(edit rng: random.Rng, low: Int, high: Int) -> Int {
@@ -23,7 +31,12 @@ fn random_distance(edit rng: random.Rng, low: Int, high: Int) -> Int {
 }
 
 fn random_plan(edit rng: random.Rng) -> Plan {
-  var plan = Plan {}
+  var plan = Plan {
+    ports: rng.sample(names, 3),
+    lanes: rng.sample(names, 3),
+    groups: rng.sample(names, 4),
+  }
+
   for _ in 0..rng.below(4) {
     plan.rules.push(Apart { first: rng.below(4), second: rng.below(4) })
   }
@@ -44,34 +57,136 @@ fn random_plan(edit rng: random.Rng) -> Plan {
   }
 
   rng.shuffle(edit plan.vehicles)
-  for index, edit v in plan.vehicles {
-    v.name = "V{index + 1}"
-    v.line = index + 1
-  }
-
-  for index, edit rule in plan.rules { rule.line = plan.vehicles.size + index + 1 }
+  for index, name in rng.sample(names, plan.vehicles.size) { plan.vehicles[index].name = name }
+  plan.write_statements(edit rng)
   plan
 }
+
+type Kind = blank | port | lane | group | rule | vehicle
+
+// Mixes the kinds of statement, but keeps each kind in order. One plan in four gets bad names.
+fn Plan.write_statements(edit self, edit rng: random.Rng) {
+  var kinds = List<Kind>()
+  counts = [rng.below(4), 3, 3, 4, @rules.size, @vehicles.size]
+  for kind in Kind.all { kinds.grow_by(counts[Int(kind)], kind) }
+  rng.shuffle(edit kinds)
+
+  is_sloppy = rng.below(4) == 0
+  for index, kind in kinds {
+    turn = kinds[..index].count(earlier => earlier == kind)
+    line = index + 1
+    var words: List<Text> = match kind {
+      :blank => []
+      :port => ["port", @ports[turn]]
+      :lane => ["lane", @lanes[turn]]
+      :group => ["group", @groups[turn]]
+      :rule => {
+        @rules[turn].line = line
+        ["segregate", @groups[@rules[turn].first], @groups[@rules[turn].second]]
+      }
+      :vehicle => {
+        @vehicles[turn].line = line
+        v = @vehicles[turn]
+        ["vehicle", v.name, "lane", @lanes[v.lane], "at", spelled(v.at, edit rng)]
+          + ["length", spelled(v.end - v.at, edit rng), "to", @ports[v.port]]
+          + ["cargo", @groups[v.group]]
+      }
+    }
+
+    if is_sloppy { misspell(edit words, edit rng) }
+    @statements.push(words)
+  }
+
+  if is_sloppy and rng.below(2) == 0 { @repeat_a_line(edit rng) }
+}
+
+// Returns where a statement uses a name, and the keyword that has to declare it.
+fn mentions(words: [Text]) -> List<(Int, Text)> {
+  match words {
+    ["segregate", ..] => [(1, "group"), (2, "group")]
+    ["vehicle", ..] => [(3, "lane"), (9, "port"), (11, "group")]
+    else => []
+  }
+}
+
+fn misspell(edit words: [Text], edit rng: random.Rng) {
+  for (at, _) in mentions(words) {
+    if rng.below(10) == 0 {
+      words[at] = pick([words[at].upper_ascii(), "{words[at]} ", "{words[at]}s", "Mull"], edit rng)
+    }
+  }
+}
+
+// Copies a line to the end, maybe in capitals. That's only harmless for a rule or a blank line.
+fn Plan.repeat_a_line(edit self, edit rng: random.Rng) {
+  original = 1 + rng.below(@statements.size)
+  var words = @statements[original - 1]
+  if @rules.first_where(rule => rule.line == original) is some(rule) {
+    @rules.push(Apart { ..rule, line: @statements.size + 1 })
+  } else if not words.is_empty() and rng.below(2) == 0 {
+    words[1] = words[1].upper_ascii()
+  }
+
+  @statements.push(words)
+}
+
+fn pick(choices: [Text], edit rng: random.Rng) -> Text { choices[rng.below(choices.size)] }
 
 fn metres(millimetres: Int) -> Text {
   "{millimetres / 1000}.{(millimetres % 1000).zero_pad(3)}".trim_end_chars("0").trim_suffix(".")
 }
 
-fn manifest_text(plan: Plan) -> Text {
-  var text = ""
-  for v in plan.vehicles {
-    text += "vehicle {v.name} lane {lanes[v.lane]} at {metres(v.at)} length {metres(v.end - v.at)}"
-    text += " to {ports[v.port]} cargo {groups[v.group]}\n"
+fn spelled(millimetres: Int, edit rng: random.Rng) -> Text {
+  in_full = "{millimetres / 1000}.{(millimetres % 1000).zero_pad(3)}"
+  pick([metres(millimetres), in_full, "0{in_full}0", in_full.trim_start_chars("0")], edit rng)
+}
+
+// Writes the statements with any of the spacing, quotes, comments and line endings that are
+// allowed.
+fn manifest_text(plan: Plan, edit rng: random.Rng) -> Text {
+  var lines = List<Text>()
+  for words in plan.statements {
+    var line = pick(["", "", " ", "\t"], edit rng)
+    for at, word in words {
+      if at > 0 { line += pick([" ", " ", "   ", "\t"], edit rng) }
+      is_quoted = word.has(' ') or word == "#" or rng.below(8) == 0
+      line += if is_quoted { "\"{word}\"" } else { word }
+    }
+
+    if words.is_empty() { line += pick(["", "#port Oban"], edit rng) }
+    line += pick(["", "", " ", " #", "\t#\tlane Z", ` # "odd`], edit rng)
+    lines.push(line)
   }
 
-  for rule in plan.rules {
-    text += "segregate {groups[rule.first]} {groups[rule.second]}\n"
-  }
+  ending = pick(["\n", "\r\n"], edit rng)
+  pick(["", "\u{feff}"], edit rng) + lines.join(ending) + pick(["", ending], edit rng)
+}
 
-  for port in ports { text += "port {port}\n" }
-  for lane in lanes { text += "lane {lane}\n" }
-  for group in groups { text += "group {group}\n" }
-  text
+// Each error is a line and a message.
+type Errors = List<(Int, Text)>
+
+fn Plan.check_names(self, edit errors: Errors) {
+  for index, words in @statements {
+    for (at, keyword) in mentions(words) {
+      if not @statements.has([keyword, words[at]]) {
+        errors.push_unique((index + 1, "the {noun(keyword)} \"{words[at]}\" is never declared"))
+      }
+    }
+
+    if words is [keyword, name, ..] and keyword != "segregate" {
+      first = @statements[..index].find_where(
+        other => other.first() == keyword and other[1].equals_no_case_ascii(name)
+      )
+      if first is some(at) {
+        message = "the {noun(keyword)} \"{name}\" is already declared on line {at + 1}"
+        errors.push((index + 1, message))
+      }
+    }
+  }
+}
+
+fn noun(keyword: Str) -> Str {
+  if keyword == "group" { "cargo group" } else { keyword }
 }
 
 // Returns where each cell starts. A vehicle covers all of a cell or none of it.
@@ -91,12 +206,9 @@ fn Plan.queue(self, lane: Int) -> List<Parked> {
   met
 }
 
-// Each error is a line and a message.
-type Errors = List<(Int, Text)>
-
 // Parks the vehicles one by one, and blames each whose place is already taken.
 fn Plan.check_overlaps(self, edit errors: Errors) {
-  for lane, name in lanes {
+  for lane, name in @lanes {
     queue = @queue(lane)
     for turn, v in queue {
       in_the_way = queue[..turn].filter(other => @occupants(lane, v.at).has(other))
@@ -114,20 +226,20 @@ fn extent(v: Parked) -> Text { "{metres(v.at)} m to {metres(v.end)} m" }
 // A vehicle that misses its port is added to `errors`, and is towed away when its lane clears.
 fn Plan.sail(self, edit errors: Errors) -> List<Text> {
   var queues = List.filled_by(3, lane => @queue(lane)), log = List<Text>()
-  for port, name in ports {
+  for port, name in @ports {
     var rows = List<Text>()
     for edit queue in queues {
       var last_to_drive: Parked? = none
       while queue.size > 0 and queue[0].port <= port {
         v = queue.remove(0)
-        place = "lane {lanes[v.lane]} {metres(v.at)} m"
-        rows.push("{rows.size + 1}. {v.name} {place} {groups[v.group]}")
+        place = "lane {@lanes[v.lane]} {metres(v.at)} m"
+        rows.push("{rows.size + 1}. {v.name} {place} {@groups[v.group]}")
         if v.port == port {
           last_to_drive = v
         } else {
           other = last_to_drive else panic("something kept it aboard")
           blocker = "{other.name} (for {name}, line {other.line})"
-          errors.push((v.line, "{v.name} (for {ports[v.port]}) is trapped behind {blocker}"))
+          errors.push((v.line, "{v.name} (for {@ports[v.port]}) is trapped behind {blocker}"))
         }
       }
     }
@@ -146,8 +258,8 @@ fn rule_name(a: Int, b: Int) -> Text { "rule {min(a, b)}-{max(a, b)}" }
 fn Plan.check_pair(self, v: Parked, relation: Str, other: Parked, edit errors: Errors) {
   name = rule_name(v.group, other.group)
   if @rules.any(rule => rule_name(rule.first, rule.second) == name) {
-    neighbor = "{other.name} ({groups[other.group]}, line {other.line})"
-    message = "{v.name} ({groups[v.group]}) is {relation} {neighbor}, which {name} forbids"
+    neighbor = "{other.name} ({@groups[other.group]}, line {other.line})"
+    message = "{v.name} ({@groups[v.group]}) is {relation} {neighbor}, which {name} forbids"
     errors.push_unique((v.line, message))
   }
 }
@@ -173,6 +285,8 @@ fn shown(errors: Errors) -> List<Text> {
 
 fn expected_verdict(plan: Plan) -> List<Text> {
   var errors = Errors()
+  plan.check_names(edit errors)
+  if not errors.is_empty() { return shown(errors) }
   plan.check_overlaps(edit errors)
   if not errors.is_empty() { return shown(errors) }
   log = plan.sail(edit errors)
@@ -181,8 +295,8 @@ fn expected_verdict(plan: Plan) -> List<Text> {
 }
 
 // Returns the program's whole answer, without the padding that lines up its columns.
-fn actual_verdict(plan: Plan) -> List<Text> {
-  printed = review.review(manifest_text(plan)) catch e {
+fn actual_verdict(plan: Plan, text: Str) -> List<Text> {
+  printed = review.review(text) catch e {
     errors = e.problems.map(problem => (problem.line else 0, plan.naming_rules(problem.message)))
     if not errors.map(error => error.0).is_sorted() { return ["the errors aren't in line order"] }
     return shown(errors)
@@ -204,7 +318,7 @@ test "the program agrees with the model" (seed: u64) {
   var rng = random.new(seed)
   for _ in 0..20 {
     plan = random_plan(edit rng)
-    expect actual_verdict(plan) == expected_verdict(plan)
+    expect actual_verdict(plan, manifest_text(plan, edit rng)) == expected_verdict(plan)
   }
 }
 
@@ -214,7 +328,9 @@ test "the random plans reach every kind of verdict" {
     verdicts.push(expected_verdict(random_plan(edit rng)).join(" "))
   }
 
-  for kind in ["Tiree:", "overlaps", "trapped", "nose", "alongside"] {
+  for kind in [
+    "vehicles", "never declared", "already declared", "overlaps", "trapped", "nose", "alongside",
+  ] {
     expect verdicts.count(verdict => verdict.contains(kind)) >= 20
   }
 
