@@ -6,32 +6,104 @@ import ./problems { Problem }
 import ./segregation { Clash }
 import ./unloading { Fault, can_be_driven }
 
+const columns: List<unicode.Align> = [:right, :left, :left, :right, :left]
+
+pub spec fn bound_for(sequence: [Vehicle], port: Int) -> [Vehicle] {
+  sequence.filter(vehicle => vehicle.port == port)
+}
+
+// True if the text is one section for each port, in calling order, and nothing else.
+pub spec fn is_printout(text: Text, manifest: Manifest, sequence: [Vehicle]) -> Bool {
+  any sections: List<Text> {
+    text == sections.join("\n")
+      and sections.size == manifest.ports.size
+      and every port, section in sections {
+        is_section(section, manifest.ports[port].name, bound_for(sequence, port), manifest)
+      }
+  }
+}
+
+// A section is a heading, and a table with a row for each vehicle in its turn.
+spec fn is_section(text: Text, port: Text, leaving: [Vehicle], manifest: Manifest) -> Bool {
+  any rows: List<List<Text>> {
+    rows.size == leaving.size
+      and (every turn, row in rows { is_row(row, turn + 1, leaving[turn], manifest) })
+      and text
+        == port
+          + ": "
+          + decimal_with_commas(rows.size)
+          + (if rows.size == 1 { " vehicle\n" } else { " vehicles\n" })
+          + unicode.format_table(rows, columns)
+  }
+}
+
+spec fn is_row(row: [Text], number: Int, vehicle: Vehicle, manifest: Manifest) -> Bool {
+  row.size == 5
+    and row[0] == "  " + signed_decimal(number) + "."
+    and row[1] == vehicle.name
+    and vehicle.lane < manifest.lanes.size
+    and row[2] == "lane " + manifest.lanes[vehicle.lane].name
+    and row[3] == distance(vehicle.front)
+    and row[4] == vehicle.group
+}
+
 // Every port gets a heading, even if nothing leaves there.
 pub fn sequence_text(manifest: Manifest, sequence: [Vehicle]) -> Text {
   proved require can_be_driven(sequence)
+  claim is_printout(result, manifest, sequence)
 
   var sections = List<Text>()
   for number, port in manifest.ports {
-    leaving = leaving_at(sequence, number)
-    var rows = List<List<Text>>()
-    for turn, vehicle in leaving {
-      lane = "lane {manifest.lanes[vehicle.lane].name}"
-      rows.push(["  {turn + 1}.", vehicle.name, lane, distance(vehicle.front), vehicle.group])
-    }
-
-    listing = unicode.format_table(rows, [:right, :left, :left, :right, :left])
-    sections.push("{port.name}: {leaving.size.with_noun("vehicle", "vehicles")}\n{listing}")
+    sections.push(section_text(manifest, port.name, leaving_at(sequence, number)))
   }
 
   sections.join("\n")
 }
 
+fn section_text(manifest: Manifest, port: Text, leaving: [Vehicle]) -> Text {
+  claim is_section(result, port, leaving, manifest)
+
+  var rows = List<List<Text>>()
+  for turn, vehicle in leaving {
+    lane = "lane {manifest.lanes[vehicle.lane].name}"
+    rows.push(["  {turn + 1}.", vehicle.name, lane, distance(vehicle.front), vehicle.group])
+  }
+
+  listing = unicode.format_table(rows, columns)
+  "{port}: {leaving.size.with_noun("vehicle", "vehicles")}\n{listing}"
+}
+
+// Whoever reads down the sections meets the whole sequence in order, with no vehicle left out or
+// shown twice.
+pub proof fn sections_make_up_the_sequence(sequence: [Vehicle], ports: Size) {
+  require can_be_driven(sequence), every vehicle in sequence { vehicle.port < ports }
+  claim range_list(0, ports).flat_map(port => bound_for(sequence, port)) == sequence
+
+  sections_up_to(sequence, ports)
+}
+
+proof fn sections_up_to(sequence: [Vehicle], ports: Size) {
+  require can_be_driven(sequence)
+  claim range_list(0, ports).flat_map(port => bound_for(sequence, port))
+    == sequence.filter(vehicle => vehicle.port < ports)
+
+  if ports > 0 {
+    sections_up_to(sequence, ports - 1)
+    next_section(sequence, ports - 1)
+  }
+}
+
+proof fn next_section(sequence: [Vehicle], port: Size) {
+  require can_be_driven(sequence)
+  claim sequence.filter(vehicle => vehicle.port < port) + bound_for(sequence, port)
+    == sequence.filter(vehicle => vehicle.port < port + 1)
+
+  if sequence.size > 0 { next_section(sequence[..sequence.size - 1], port) }
+}
+
 fn leaving_at(sequence: [Vehicle], port: Int) -> [Vehicle] {
   proved require can_be_driven(sequence)
-  claim every vehicle in result { vehicle.port == port }
-  claim every vehicle in sequence {
-    if vehicle.port == port { result.has(vehicle) }
-  }
+  claim result == bound_for(sequence, port)
 
   start = sequence.partition_point(vehicle => vehicle.port < port)
   end = sequence.partition_point(vehicle => vehicle.port <= port)

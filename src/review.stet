@@ -2,7 +2,7 @@
 import ./deck { Vehicle }
 import ./manifest { Manifest, all_groups_declared }
 import ./problems { Rejected }
-import ./report
+import ./report { is_printout }
 import ./syntax { Draft }
 import ./unloading { can_be_driven, is_safe }
 
@@ -12,7 +12,11 @@ data Approved { manifest: Manifest, sequence: List<Vehicle> }
 // nothing, since a line that couldn't be read would make sound ones look wrong.
 pub fn review(input: [u8]) -> Text fails Rejected {
   claim if succeeds {
-    any syntax.parse(parsed) returned draft { parsed == input and approve(draft) returned _ }
+    any syntax.parse(parsed) returned draft {
+      parsed == input and any approve(judged) returned approved {
+        judged == draft and is_printout(result, approved.manifest, approved.sequence)
+      }
+    }
   }
 
   approved = approve(syntax.parse(input))
@@ -26,6 +30,7 @@ fn approve(draft: Draft) -> Approved fails Rejected {
       and is_safe(result.manifest.vehicles, result.manifest.rules)
       and is_permutation(result.sequence, result.manifest.vehicles)
       and can_be_driven(result.sequence)
+      and every vehicle in result.sequence { vehicle.port < result.manifest.ports.size }
   }
 
   resolved = manifest.resolve(draft)
