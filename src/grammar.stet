@@ -1,0 +1,64 @@
+// What a manifest's text says, as README.md describes it. None of this is built. The reader is
+// proved to agree with it, so it mustn't call the reader's code.
+
+pub spec fn is_printable(line: [u8]) -> Bool {
+  line.utf8() is some(text)
+    and every char in text.chars { char == '\t' or not char.is_unsafe_to_print() }
+}
+
+// Returns none if the line can't be split into words.
+pub spec fn words_of(line: [u8]) -> List<List<u8>>? {
+  if not is_printable(line) { return none }
+  text = line.replace("\t", " ")
+  if text.trim_start_chars(" ").starts_with("#") { [] } else { words_in(text) }
+}
+
+pub spec fn words_in(text: [u8]) -> List<List<u8>>? {
+  decreases text.size
+
+  if text.size == 0 or text == "#" or text.starts_with("# ") { return [] }
+  if text[0] == ' ' { return words_in(text[1..]) }
+  (word, size) = try word_at_start(text)
+  [word] + try words_in(text[size..])
+}
+
+// Returns the word, and how many bytes it takes up with any quotes.
+pub spec fn word_at_start(text: [u8]) -> (List<u8>, Int)? {
+  claim if result is some((_, size)) { 0 < size <= text.size }
+
+  if text.starts_with("\"") {
+    close = 1 + try text[1..].find('"')
+    name = text[1..close]
+    is_whole = close + 1 == text.size or text[close + 1] == ' '
+    is_blank = every code in utf8_chars(name) { is_blank_char(code) }
+    if is_whole and not is_blank { (name, close + 1) } else { none }
+  } else {
+    word = text[..text.find_or_end(' ')]
+    if word.size == 0 or word.has('"') { none } else { (word, word.size) }
+  }
+}
+
+// Leaves out what only separates words.
+spec fn ink(text: [u8]) -> [u8] { text.filter(byte => byte != ' ' and byte != '"') }
+
+// The harm would be a line that's read as less than it says. Its words have every character but
+// the spaces and quotes, in order, until its end or a #.
+pub proof fn nothing_is_dropped(text: [u8]) {
+  claim if words_in(text) is some(words) {
+    kept = words.flat_map(word => ink(word))
+    ink(text) == kept or (kept + "#").is_prefix_of(ink(text))
+  }
+
+  decreases text.size
+
+  if text.size == 0 or text == "#" or text.starts_with("# ") { return }
+  if text[0] == ' ' {
+    nothing_is_dropped(text[1..])
+    prove ink(text) == ink(text[1..])
+  } else if word_at_start(text) is some((word, size)) {
+    nothing_is_dropped(text[size..])
+    prove ink(text[..size]) == ink(word)
+    prove ink(text) == ink(word) + ink(text[size..])
+    if words_in(text[size..]) is some(more) { flat_map_join([word], more, each => ink(each)) }
+  }
+}
