@@ -62,3 +62,22 @@ pub proof fn nothing_is_dropped(text: [u8]) {
     if words_in(text[size..]) is some(more) { flat_map_join([word], more, each => ink(each)) }
   }
 }
+
+// Reads metres, written as digits with at most one point. Nothing is rounded.
+pub spec fn millimetres(word: [u8]) -> Int? {
+  (whole, after_point) = word.cut('.')
+  decimals = after_point else []
+  is_number = whole.size + decimals.size > 0
+    and (every byte in whole { '0' <= byte <= '9' })
+    and every at, byte in decimals {
+      if at < 3 { '0' <= byte <= '9' } else { byte == '0' }
+    }
+
+  if not is_number { return none }
+  1000 * value_of_digits(whole, 10)
+    + 100 * digit(decimals, 0)
+    + 10 * digit(decimals, 1)
+    + digit(decimals, 2)
+}
+
+spec fn digit(decimals: [u8], at: Int) -> Int { (decimals.get(at) else '0') - '0' }

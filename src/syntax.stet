@@ -1,5 +1,6 @@
 // Reads a manifest's lines into a Draft, whose names haven't been looked up yet.
 import ./deck { Metres }
+import ./grammar { millimetres }
 import ./problems { Problem, Rejected }
 import ./words { Unreadable }
 
@@ -95,12 +96,15 @@ fn read_extent(position: Str, length: Str) -> (Metres, Metres) fails Unreadable 
   (front, rear)
 }
 
-const number_chars = ascii_set("0123456789.")
-
 fn read_metres(what: Str, word: Str) -> Metres fails Unreadable {
-  // Metres.read would also take a sign or an exponent.
-  if word.bytes.all(byte => number_chars.has(byte)) and Metres.read(word) is some(metres) {
-    return metres
+  claim succeeds == (millimetres(word) is some(exact) and exact <= Int.max_value())
+  claim if succeeds { millimetres(word) == result.units }
+
+  (whole, after_point) = word.bytes.cut('.')
+  decimals = after_point else []
+  if whole.size + decimals.size > 0 and decimals[min(decimals.size, 3)..].all(byte => byte == '0') {
+    digits = whole + [decimals.get(0) else '0', decimals.get(1) else '0', decimals.get(2) else '0']
+    if digits.parse_digits(10) is some(units) { return Metres.units(units) }
   }
 
   fail Unreadable {

@@ -1,3 +1,5 @@
+import random
+
 fn errors(input: Str) -> List<Text> {
   _ = parse(input) catch e {
     return e.problems.map(problem => "{problem.line else 0}: {problem.message}")
@@ -58,4 +60,16 @@ test "a vehicle has some length, and a rear that can be measured" {
   expect errors(placed("0", "0.000")) == ["1: the length has to be more than 0"]
   expect errors(placed("9000000000000000", "9000000000000000"))
     == ["1: the position and the length add up to too much"]
+}
+
+// std's reader also takes a sign or an exponent, which a manifest may not have.
+test "a distance is read as std reads it" (seed: u64) {
+  var rng = random.new(seed), word = ""
+  for _ in 0..rng.below(each(6, 24)) { word.push("00001259.."[rng.below(10)]) }
+  expect (some(read_metres("length", word)) catch _ { none }) == Metres.read(word)
+}
+
+test "the largest distance is read, and the next is refused" {
+  expect read_metres("length", "9223372036854775.807").units == Int.max_value()
+  expect read_metres("length", "9223372036854775.808") fails
 }
