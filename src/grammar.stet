@@ -1,13 +1,64 @@
 // What a manifest's text says, as README.md describes it. None of this is built. The reader is
 // proved to agree with it, so it mustn't call the reader's code.
 
+pub spec fn lines_of(input: [u8]) -> List<List<u8>> {
+  text = input.strip_prefix("\u{feff}") else input
+  text.parts('\n').map(line => line.strip_suffix("\r") else line)
+}
+
+// Lines are numbered from 1. Returns none if there's no such line, or it can't be split into words.
+pub spec fn words_on(lines: [List<u8>], number: Int) -> List<List<u8>>? {
+  words_of(try lines.get(number - 1))
+}
+
+// Returns the numbers of the lines that start with the keyword, up to line `last`.
+pub spec fn lines_with(keyword: [u8], lines: [List<u8>], last: Int) -> List<Int> {
+  range_list(1, last + 1).filter(
+    number => words_on(lines, number) is some(words) and words.size > 0 and words[0] == keyword
+  )
+}
+
+pub spec fn unreadable_lines(lines: [List<u8>], last: Int) -> List<Int> {
+  range_list(1, last + 1)
+    .filter(number => not (words_on(lines, number) is some(words) and is_statement(words)))
+}
+
+// A blank line or a comment has no words.
+pub spec fn is_statement(words: [List<u8>]) -> Bool {
+  words.size == 0
+    or (words.size == 2 and (words[0] == "port" or words[0] == "lane" or words[0] == "group"))
+    or (words.size == 3 and words[0] == "segregate")
+    or (is_vehicle_form(words) and is_extent(words[5], words[7]))
+}
+
+pub spec fn is_vehicle_form(words: [List<u8>]) -> Bool {
+  words.size == 12
+    and words[0] == "vehicle"
+    and words[2] == "lane"
+    and words[4] == "at"
+    and words[6] == "length"
+    and words[8] == "to"
+    and words[10] == "cargo"
+}
+
+pub spec fn is_extent(position: [u8], length: [u8]) -> Bool {
+  millimetres(position) is some(front)
+    and millimetres(length) is some(size)
+    and size > 0
+    and front + size <= Int.max_value()
+}
+
+// Every real line meets the limit on size, but a proof's lists have none.
 pub spec fn is_printable(line: [u8]) -> Bool {
-  line.utf8() is some(text)
+  line.size <= Size.max_items()
+    and line.utf8() is some(text)
     and every char in text.chars { char == '\t' or not char.is_unsafe_to_print() }
 }
 
 // Returns none if the line can't be split into words.
 pub spec fn words_of(line: [u8]) -> List<List<u8>>? {
+  opaque
+
   if not is_printable(line) { return none }
   text = line.replace("\t", " ")
   if text.trim_start_chars(" ").starts_with("#") { [] } else { words_in(text) }
@@ -65,6 +116,10 @@ pub proof fn nothing_is_dropped(text: [u8]) {
 
 // Reads metres, written as digits with at most one point. Nothing is rounded.
 pub spec fn millimetres(word: [u8]) -> Int? {
+  opaque
+
+  claim if result is some(number) { number >= 0 }
+
   (whole, after_point) = word.cut('.')
   decimals = after_point else []
   is_number = whole.size + decimals.size > 0

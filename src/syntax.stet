@@ -1,6 +1,9 @@
 // Reads a manifest's lines into a Draft, whose names haven't been looked up yet.
 import ./deck { Metres }
-import ./grammar { millimetres }
+import ./grammar {
+  is_extent, is_statement, is_vehicle_form, lines_of, lines_with, millimetres, unreadable_lines,
+  words_on,
+}
 import ./problems { Problem, Rejected }
 import ./words { Unreadable }
 
@@ -34,11 +37,61 @@ table Keyword | form: Str {
   vehicle     | "vehicle NAME lane LANE at METRES length METRES to PORT cargo GROUP"
 }
 
+// True if the draft has one item for each statement, in order, which says what its line says.
+pub spec fn Draft.is_read_from(self, input: [u8]) -> Bool {
+  lines = lines_of(input)
+  unreadable_lines(lines, lines.size).is_empty() and @has_lines_up_to(lines, lines.size)
+}
+
+spec fn Draft.has_lines_up_to(self, lines: [List<u8>], last: Int) -> Bool {
+  are_declared(@ports, "port", lines, last)
+    and are_declared(@lanes, "lane", lines, last)
+    and are_declared(@groups, "group", lines, last)
+    and @rules.map(rule => rule.line) == lines_with("segregate", lines, last)
+    and (every rule in @rules { rule.is_on_its_line(lines) })
+    and @vehicles.map(entry => entry.line) == lines_with("vehicle", lines, last)
+    and every entry in @vehicles { entry.is_on_its_line(lines) }
+}
+
+spec fn are_declared(items: [Declaration], keyword: [u8], lines: [List<u8>], last: Int) -> Bool {
+  items.map(item => item.line) == lines_with(keyword, lines, last) and every item in items {
+    words_on(lines, item.line) is some(words) and words.size == 2 and words[1] == item.name
+  }
+}
+
+spec fn Rule.is_on_its_line(self, lines: [List<u8>]) -> Bool {
+  words_on(lines, @line) is some(words)
+    and words.size == 3
+    and words[1] == @first
+    and words[2] == @second
+}
+
+spec fn Entry.is_on_its_line(self, lines: [List<u8>]) -> Bool {
+  words_on(lines, @line) is some(words)
+    and is_vehicle_form(words)
+    and words[1] == @name
+    and words[3] == @lane
+    and millimetres(words[5]) == @front.units
+    and millimetres(words[7]) == @rear.units - @front.units
+    and words[9] == @port
+    and words[11] == @group
+}
+
 pub fn parse(input: [u8]) -> Draft fails Rejected {
-  var draft = Draft {}, problems = List<Problem>(), line = 0
-  for bytes in (input.strip_prefix("\u{feff}") else input).split('\n') {
-    line += 1
-    draft.add(words.split(bytes.strip_suffix("\r") else bytes), line) catch e {
+  spec lines = lines_of(input)
+  claim succeeds == unreadable_lines(lines, lines.size).is_empty()
+  claim if succeeds { result.is_read_from(input) }
+  claim if fails Rejected { problems: reported } {
+    reported.map(problem => problem.line else 0) == unreadable_lines(lines, lines.size)
+  }
+
+  var draft = Draft {}, problems = List<Problem>()
+  for index, bytes in split_lines(input) {
+    invariant problems.map(problem => problem.line else 0) == unreadable_lines(lines, index)
+    invariant if problems.is_empty() { draft.has_lines_up_to(lines, index) }
+
+    line = index + 1
+    draft.add(words.split(bytes), line) catch e {
       problems.push(Problem { line, message: e.message })
     }
   }
@@ -47,7 +100,24 @@ pub fn parse(input: [u8]) -> Draft fails Rejected {
   draft
 }
 
+fn split_lines(input: [u8]) -> List<[u8]> {
+  claim result == lines_of(input)
+
+  text = input.strip_prefix("\u{feff}") else input
+  text.split('\n').map(line => line.strip_suffix("\r") else line)
+}
+
 fn Draft.add(edit self, statement: [Text], line: Int) fails Unreadable {
+  claim succeeds == is_statement(statement.map(word => word.bytes))
+  claim every lines: List<List<u8>> {
+    if succeeds
+        and line >= 1
+        and words_on(lines, line) == statement.map(word => word.bytes)
+        and (old self).has_lines_up_to(lines, line - 1) {
+      @has_lines_up_to(lines, line)
+    }
+  }
+
   match statement {
     [] => {}
     ["port", name] => @ports.push(Declaration { name, line })
@@ -83,7 +153,12 @@ fn expected_form(word: Str) -> Text {
 
 // Returns how far a vehicle's front and rear are from the exit.
 fn read_extent(position: Str, length: Str) -> (Metres, Metres) fails Unreadable {
+  claim succeeds == is_extent(position, length)
   claim if succeeds { result.0 < result.1 }
+  claim if succeeds {
+    millimetres(position) == result.0.units
+      and millimetres(length) == result.1.units - result.0.units
+  }
 
   front = read_metres("position", position)
   size = read_metres("length", length)
