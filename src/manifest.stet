@@ -1,7 +1,7 @@
 // Looks up a Draft's names, so that only declared ports, lanes and cargo groups get any further.
 import unicode
 import ./deck { Vehicle }
-import ./problems { Problem, Rejected }
+import ./problems { Problem, Rejected, blames }
 import ./segregation { Table }
 import ./syntax { Declaration, Draft, Entry, Rule }
 
@@ -26,6 +26,50 @@ pub spec fn all_groups_declared(draft: Draft) -> Bool {
     and draft.rules.all(
       rule => declares(draft.groups, rule.first) and declares(draft.groups, rule.second)
     )
+}
+
+// True if the line names a port, a lane or a group that's never declared.
+spec fn uses_undeclared(draft: Draft, line: Int) -> Bool {
+  draft.vehicles.any(entry => entry.line == line and not declares(draft.ports, entry.port))
+    or draft.vehicles.any(entry => entry.line == line and not declares(draft.lanes, entry.lane))
+    or uses_undeclared_group(draft, line)
+}
+
+spec fn uses_undeclared_group(draft: Draft, line: Int) -> Bool {
+  draft.vehicles.any(entry => entry.line == line and not declares(draft.groups, entry.group))
+    or draft.rules.any(
+      rule => rule.line == line
+        and not (declares(draft.groups, rule.first) and declares(draft.groups, rule.second))
+    )
+}
+
+// True if the line declares a name that an earlier one did, in whatever case.
+spec fn declares_again(declarations: [Declaration], line: Int) -> Bool {
+  any at in 0..declarations.size {
+    declarations[at].line == line and is_repeat(declarations, at)
+  }
+}
+
+spec fn is_repeat(declarations: [Declaration], at: Int) -> Bool {
+  0 <= at < declarations.size and any earlier in 0..at {
+    unicode.name_key(declarations[earlier].name) == unicode.name_key(declarations[at].name)
+  }
+}
+
+// What's missing from the whole manifest is on no line.
+spec fn is_badly_declared(draft: Draft, place: Int?) -> Bool {
+  line = place else return draft.ports.is_empty() or draft.lanes.is_empty()
+  declares_again(draft.ports, line)
+    or declares_again(draft.lanes, line)
+    or declares_again(draft.groups, line)
+    or declares_again(
+      draft.vehicles.map(entry => Declaration { name: entry.name, line: entry.line }),
+      line,
+    )
+}
+
+pub spec fn has_bad_name(draft: Draft, place: Int?) -> Bool {
+  is_badly_declared(draft, place) or (place is some(line) and uses_undeclared(draft, line))
 }
 
 spec fn stands_for(vehicle: Vehicle, entry: Entry, draft: Draft) -> Bool {
@@ -56,6 +100,15 @@ spec fn has_same_rules(built: Table, rules: [Rule]) -> Bool {
 
 pub fn resolve(draft: Draft) -> Manifest fails Rejected {
   claim if succeeds { all_groups_declared(draft) and result.is_true_to(draft) }
+  claim if succeeds {
+    every place: Int? { not has_bad_name(draft, place) }
+  }
+
+  // The errors are on just the lines that have a bad name.
+  claim if fails Rejected { problems: reported } {
+    not reported.is_empty()
+      and every place: Int? { blames(reported, place) == has_bad_name(draft, place) }
+  }
 
   ports = index_by_name(draft.ports)
   lanes = index_by_name(draft.lanes)
@@ -98,6 +151,9 @@ fn table_of(rules: [Rule]) -> Table {
 // A misspelled group in a rule matters as much as one on a vehicle, since it would void the rule.
 fn undeclared_groups(draft: Draft) -> List<Problem> {
   claim result.is_empty() == all_groups_declared(draft)
+  claim every place: Int? {
+    blames(result, place) == (place is some(line) and uses_undeclared_group(draft, line))
+  }
 
   groups = index_by_name(draft.groups)
   with_two_groups = draft.rules.filter(rule => rule.second != rule.first)
@@ -108,6 +164,10 @@ fn undeclared_groups(draft: Draft) -> List<Problem> {
 
 fn undeclared(kind: Str, index: Map<Text, Size>, mentions: [(Text, Int)]) -> List<Problem> {
   claim result.is_empty() == every mention in mentions { index.has(mention.0) }
+  claim every place: Int? {
+    blames(result, place)
+      == any mention in mentions { place == mention.1 and not index.has(mention.0) }
+  }
 
   mentions
     .filter(((name, _)) => not index.has(name))
@@ -115,6 +175,8 @@ fn undeclared(kind: Str, index: Map<Text, Size>, mentions: [(Text, Int)]) -> Lis
 }
 
 fn bad_declarations(draft: Draft) -> List<Problem> {
+  claim every place: Int? { blames(result, place) == is_badly_declared(draft, place) }
+
   var problems = List<Problem>()
   if draft.ports.is_empty() {
     problems.push(Problem { line: none, message: "no port is declared" })
@@ -135,8 +197,22 @@ fn bad_declarations(draft: Draft) -> List<Problem> {
 // Names that differ only in case count as repeats. If `Fuel` and `fuel` could both be declared, a
 // rule about one would seem to cover the other.
 fn repeats(kind: Str, declarations: [Declaration]) -> List<Problem> {
+  claim every place: Int? {
+    blames(result, place) == (place is some(line) and declares_again(declarations, line))
+  }
+
   var problems = List<Problem>(), first_lines = Map<Text, Int>()
-  for declaration in declarations {
+  for at, declaration in declarations {
+    invariant every i in 0..at { first_lines.has(unicode.name_key(declarations[i].name)) }
+    invariant every seen, _ in first_lines {
+      any i in 0..at { unicode.name_key(declarations[i].name) == seen }
+    }
+
+    invariant every place: Int? {
+      blames(problems, place)
+        == any i in 0..at { place == declarations[i].line and is_repeat(declarations, i) }
+    }
+
     key = unicode.name_key(declaration.name)
     if first_lines.get(key) is some(first_line) {
       message = "the {kind} \"{declaration.name}\" is already declared on line {first_line}"

@@ -5,6 +5,13 @@ pub data Problem { line: Int?, message: Text }
 
 pub data Rejected { problems: List<Problem> }
 
+pub spec fn blames(problems: [Problem], place: Int?) -> Bool {
+  any problem in problems { problem.line == place }
+}
+
 pub fn Rejected.in_line_order(problems: [Problem]) -> Rejected {
+  claim is_permutation(result.problems, problems)
+  claim every place: Int? { blames(result.problems, place) == blames(problems, place) }
+
   Rejected { problems: problems.sorted_by(problem => problem.line else 0) }
 }
