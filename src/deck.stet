@@ -40,8 +40,13 @@ pub spec fn comes_before(a: Vehicle, b: Vehicle) -> Bool {
 pub data Collision { ahead: Vehicle, behind: Vehicle }
 pub data Collisions { all: List<Collision> }
 
+// It takes two vehicles, since any one of them would collide with itself.
 pub spec fn Collision.is_among(self, vehicles: [Vehicle]) -> Bool {
-  vehicles.has(@ahead) and vehicles.has(@behind) and collide(@ahead, @behind)
+  vehicles.has(@ahead)
+    and vehicles.has(@behind)
+    and (@ahead != @behind or vehicles.count_of(@ahead) > 1)
+    and @ahead.front <= @behind.front
+    and collide(@ahead, @behind)
 }
 
 pub fn Deck.new(vehicles: [Vehicle]) -> Deck fails Collisions {
@@ -83,6 +88,8 @@ fn find_collisions(vehicles: [Vehicle]) -> List<Collision> {
     if at == 0 { continue }
     ahead = vehicles[furthest]
     if ahead.lane == behind.lane and behind.front < ahead.rear {
+      prove vehicles[..at].count_of(ahead) >= 1 and vehicles[at..].count_of(behind) >= 1
+      prove if ahead == behind { vehicles.count_of(ahead) > 1 }
       collisions.push(Collision { ahead, behind })
     }
 

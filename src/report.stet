@@ -111,7 +111,34 @@ fn leaving_at(sequence: [Vehicle], port: Int) -> [Vehicle] {
 }
 
 // A fault takes two vehicles, so its problem is put on one's line and names the other's.
+pub spec fn points_to(problem: Problem, fault: Fault, manifest: Manifest) -> Bool {
+  match fault {
+    :collision(pair) => pair.behind.lane < manifest.lanes.size
+      and cites(
+        problem,
+        pair.behind,
+        pair.ahead,
+        " in lane " + manifest.lanes[pair.behind.lane].name,
+      )
+    :trap(trap) => cites(problem, trap.vehicle, trap.blocker, "")
+    :nose_to_tail(clash) | :alongside(clash) => cites_clash(problem, clash)
+  }
+}
+
+spec fn cites_clash(problem: Problem, clash: Clash) -> Bool {
+  rule = ", which line " + signed_decimal(clash.rule_line) + " forbids"
+  cites(problem, clash.second, clash.first, rule)
+}
+
+spec fn cites(problem: Problem, vehicle: Vehicle, other: Vehicle, ending: [u8]) -> Bool {
+  problem.line == vehicle.line
+    and problem.message.bytes.starts_with(vehicle.name + " (")
+    and problem.message.bytes.ends_with(", line " + signed_decimal(other.line) + ")" + ending)
+}
+
 pub fn describe(manifest: Manifest, fault: Fault) -> Problem {
+  claim points_to(result, fault, manifest)
+
   match fault {
     :collision(pair) => {
       lane = manifest.lanes[pair.behind.lane].name
@@ -136,6 +163,8 @@ pub fn describe(manifest: Manifest, fault: Fault) -> Problem {
 }
 
 fn describe_clash(clash: Clash, relation: Str) -> Problem {
+  claim cites_clash(result, clash)
+
   vehicle = "{clash.second.name} ({clash.second.group})"
   neighbor = "{clash.first.name} ({clash.first.group}, line {clash.first.line})"
   Problem {

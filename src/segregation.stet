@@ -8,8 +8,13 @@ pub spec fn Table.forbids(self, a: Vehicle, b: Vehicle) -> Bool {
   @rules.has((a.group, b.group)) or @rules.has((b.group, a.group))
 }
 
+pub spec fn Table.forbids_on(self, line: Int, a: Vehicle, b: Vehicle) -> Bool {
+  @rules.get((a.group, b.group)) == line or @rules.get((b.group, a.group)) == line
+}
+
 fn Table.rule_line(self, a: Vehicle, b: Vehicle) -> Int? {
   claim (result is not none) == @forbids(a, b)
+  claim if result is some(line) { @forbids_on(line, a, b) }
 
   @rules.get((a.group, b.group)) else @rules.get((b.group, a.group))
 }
@@ -27,7 +32,9 @@ pub spec fn are_alongside(a: Vehicle, b: Vehicle) -> Bool {
 pub data Clash { first: Vehicle, second: Vehicle, rule_line: Int }
 
 pub spec fn Clash.is_among(self, vehicles: [Vehicle], segregation: Table) -> Bool {
-  vehicles.has(@first) and vehicles.has(@second) and segregation.forbids(@first, @second)
+  vehicles.has(@first)
+    and vehicles.has(@second)
+    and segregation.forbids_on(@rule_line, @first, @second)
 }
 
 pub spec fn has_pair(clashes: [Clash], a: Vehicle, b: Vehicle) -> Bool {

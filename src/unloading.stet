@@ -24,7 +24,7 @@ spec fn is_segregated(aboard: [Vehicle], rules: Table) -> Bool {
   }
 }
 
-spec fn is_real(fault: Fault, vehicles: [Vehicle], rules: Table) -> Bool {
+pub spec fn is_real(fault: Fault, vehicles: [Vehicle], rules: Table) -> Bool {
   match fault {
     :collision(pair) => pair.is_among(vehicles)
     :trap(trap) => trap.is_among(vehicles)
