@@ -72,6 +72,33 @@ pub spec fn has_bad_name(draft: Draft, place: Int?) -> Bool {
   is_badly_declared(draft, place) or (place is some(line) and uses_undeclared(draft, line))
 }
 
+pub spec fn has_good_names(draft: Draft) -> Bool {
+  every place: Int? { not has_bad_name(draft, place) }
+}
+
+pub proof fn good_names_are_distinct(draft: Draft) {
+  require has_good_names(draft)
+  claim are_distinct(draft.ports) and are_distinct(draft.lanes)
+
+  prove every at, port in draft.ports {
+    not is_badly_declared(draft, port.line) and not is_repeat(draft.ports, at)
+  } by {
+    prove not has_bad_name(draft, port.line)
+  }
+
+  prove every at, lane in draft.lanes {
+    not is_badly_declared(draft, lane.line) and not is_repeat(draft.lanes, at)
+  } by {
+    prove not has_bad_name(draft, lane.line)
+  }
+}
+
+spec fn are_distinct(declarations: [Declaration]) -> Bool {
+  every j in 0..declarations.size {
+    every i in 0..j { declarations[i].name != declarations[j].name }
+  }
+}
+
 spec fn stands_for(vehicle: Vehicle, entry: Entry, draft: Draft) -> Bool {
   vehicle.name == entry.name
     and vehicle.line == entry.line
@@ -100,9 +127,7 @@ spec fn has_same_rules(built: Table, rules: [Rule]) -> Bool {
 
 pub fn resolve(draft: Draft) -> Manifest fails Rejected {
   claim if succeeds { all_groups_declared(draft) and result.is_true_to(draft) }
-  claim if succeeds {
-    every place: Int? { not has_bad_name(draft, place) }
-  }
+  claim if succeeds { has_good_names(draft) }
 
   // The errors are on just the lines that have a bad name.
   claim if fails Rejected { problems: reported } {

@@ -1,36 +1,73 @@
 // Takes a manifest from its bytes to its verdict, and uses no ports.
 import ./deck { Vehicle }
-import ./manifest { Manifest, all_groups_declared }
-import ./problems { Rejected }
-import ./report { is_printout }
+import ./grammar { lines_of, unreadable_lines }
+import ./manifest { Manifest, all_groups_declared, has_bad_name, has_good_names }
+import ./problems { Problem, Rejected, blames }
+import ./report { is_printout, points_to }
 import ./syntax { Draft }
-import ./unloading { can_be_driven, is_safe }
+import ./unloading { Fault, can_be_driven, is_real, is_safe }
 
 data Approved { manifest: Manifest, sequence: List<Vehicle> }
+
+// True if the manifest is sound, and the text is its unloading sequence.
+pub spec fn is_sequence_for(text: Text, input: [u8]) -> Bool {
+  any draft: Draft {
+    draft.is_read_from(input) and any approved: Approved {
+      approved.is_right_for(draft) and is_printout(text, approved.manifest, approved.sequence)
+    }
+  }
+}
+
+spec fn Approved.is_right_for(self, draft: Draft) -> Bool {
+  has_good_names(draft)
+    and all_groups_declared(draft)
+    and @manifest.is_true_to(draft)
+    and is_safe(@manifest.vehicles, @manifest.rules)
+    and is_permutation(@sequence, @manifest.vehicles)
+    and can_be_driven(@sequence)
+    and every vehicle in @sequence { vehicle.port < @manifest.ports.size }
+}
+
+// True if the manifest isn't sound, and each problem is on a line that's at fault.
+pub spec fn are_errors_in(problems: [Problem], input: [u8]) -> Bool {
+  lines = lines_of(input)
+  not problems.is_empty()
+    and (problems.map(problem => problem.line else 0) == unreadable_lines(lines, lines.size)
+      or any draft: Draft { draft.is_read_from(input) and are_errors_of(problems, draft) })
+}
+
+spec fn are_errors_of(problems: [Problem], draft: Draft) -> Bool {
+  if not has_good_names(draft) {
+    return every place: Int? { blames(problems, place) == has_bad_name(draft, place) }
+  }
+
+  any resolved: Manifest {
+    resolved.is_true_to(draft) and are_faults_of(problems, resolved)
+  }
+}
+
+spec fn are_faults_of(problems: [Problem], resolved: Manifest) -> Bool {
+  not is_safe(resolved.vehicles, resolved.rules) and every problem in problems {
+    any fault: Fault {
+      is_real(fault, resolved.vehicles, resolved.rules) and points_to(problem, fault, resolved)
+    }
+  }
+}
 
 // Returns the unloading sequence, ready to print. Each stage only runs if the one before found
 // nothing, since a line that couldn't be read would make sound ones look wrong.
 pub fn review(input: [u8]) -> Text fails Rejected {
-  claim if succeeds {
-    any syntax.parse(parsed) returned draft {
-      parsed == input and any approve(judged) returned approved {
-        judged == draft and is_printout(result, approved.manifest, approved.sequence)
-      }
-    }
-  }
+  claim if succeeds { is_sequence_for(result, input) }
+  claim if fails Rejected { problems: reported } { are_errors_in(reported, input) }
 
   approved = approve(syntax.parse(input))
   report.sequence_text(approved.manifest, approved.sequence)
 }
 
 fn approve(draft: Draft) -> Approved fails Rejected {
-  claim if succeeds {
-    all_groups_declared(draft)
-      and result.manifest.is_true_to(draft)
-      and is_safe(result.manifest.vehicles, result.manifest.rules)
-      and is_permutation(result.sequence, result.manifest.vehicles)
-      and can_be_driven(result.sequence)
-      and every vehicle in result.sequence { vehicle.port < result.manifest.ports.size }
+  claim if succeeds { result.is_right_for(draft) }
+  claim if fails Rejected { problems: reported } {
+    not reported.is_empty() and are_errors_of(reported, draft)
   }
 
   resolved = manifest.resolve(draft)
@@ -39,4 +76,19 @@ fn approve(draft: Draft) -> Approved fails Rejected {
   }
 
   Approved { manifest: resolved, sequence }
+}
+
+// The claims above speak of some draft and some manifest. There's no choice of either, so a text
+// can't be sound by one reading and unsound by another.
+pub proof fn a_text_has_one_draft(input: [u8], a: Draft, b: Draft) {
+  require a.is_read_from(input), b.is_read_from(input)
+  claim a == b
+}
+
+pub proof fn a_draft_has_one_plan(draft: Draft, a: Manifest, b: Manifest) {
+  require has_good_names(draft), a.is_true_to(draft), b.is_true_to(draft)
+  claim a.vehicles == b.vehicles
+  claim is_safe(a.vehicles, a.rules) == is_safe(b.vehicles, b.rules)
+
+  manifest.good_names_are_distinct(draft)
 }
