@@ -9,6 +9,11 @@ claim before io.write_stdout(printed) {
   any review.review(_) returned text { printed == text.bytes }
 }
 
+// What's reviewed is all that was read.
+claim before review.review(reviewed) {
+  any io.Reader.read_all(_, _) returned input { reviewed == input }
+}
+
 claim never uses Stdout except [io.write_stdout, cli.read, cli.report]
 
 // Checks a ferry's vehicle deck manifest, and prints the unloading sequence port by port.
@@ -29,6 +34,17 @@ fn print_problems(source: Str, rejected: Rejected) {
 }
 
 fn main() -> u8 {
+  // A script may go by the exit code alone. cli.report returns 0 for --help.
+  claim if result == 0 {
+    io.write_stdout returned _ or (cli.report called and review.review never called)
+  }
+
+  claim (result == 1) == (review.review failed _)
+  claim after review.review(_) failed rejected { print_problems(_, rejected) called }
+  claim after review.review(_) returned _ { io.write_stdout called }
+  claim io.write_stdout.calls.size <= 1
+  claim if io.write_stdout returned _ { result == 0 }
+
   options = cli.read<Options>("deckcheck") catch e { return cli.report(e) }
   input = io.reader_or_stdin(options.manifest.path()).read_all() catch e {
     return io.report(2, "deckcheck: {e}")
