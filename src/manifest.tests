@@ -41,6 +41,13 @@ test "no name is declared twice, even in another case" {
   ]
 }
 
+// The claims and the code both use unicode.name_key, so no proof checks which names are alike.
+test "a name is a repeat whatever its case, its outer spaces or the way its accent was typed" {
+  name = each("KØD É", " kød é", "kød é ", "kød e\u{301}")
+  expect errors("{header}group \"kød é\"\ngroup \"{name}\"")
+    == ["7: the cargo group \"{name}\" is already declared on line 6"]
+}
+
 test "a rule may be repeated, and different kinds of thing may share a name" {
   expect errors("{header}group A\nsegregate hay A\nsegregate hay A\nsegregate A hay").is_empty()
 }

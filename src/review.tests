@@ -35,6 +35,19 @@ test "the sequence lists every port, and numbers the vehicles that leave there" 
     """
 }
 
+// The proofs stop at the rows that are given to unicode.format_table.
+test "a wide or very long name is printed whole, and the columns still line up" {
+  long = "x".repeat(300)
+  printed = verdict([
+    "vehicle 干草 lane A at 0 length 5 to Coll cargo hay",
+    "vehicle {long} lane A at 1234.567 length 5 to Coll cargo cars",
+  ])
+  expect printed.lines()[1..3] == [
+    "  1.  干草{" ".repeat(296)}  lane A         0 m  hay",
+    "  2.  {long}  lane A  1234.567 m  cars",
+  ]
+}
+
 test "faults are given in line order, and name the other lines that are involved" {
   expect verdict([
     "vehicle Bales lane B at 11 length 1 to Coll cargo hay",

@@ -35,3 +35,11 @@ test "a comment can't hide what looks like another line" {
 test "bytes that aren't UTF-8 are refused" {
   expect shown([0x70, 0xff]) == "error: the line isn't UTF-8 text"
 }
+
+// The grammar and the reader both ask std which characters these are, so no proof checks the list.
+test "a control character or a direction mark is refused, in a name or a comment" {
+  code = each(0, 0x08, 0x0b, 0x0c, 0x1b, 0x7f, 0x85, 0x9b, 0x61c, 0x200e, 0x200f, 0x202e, 0x2066)
+  char = Char.of(u32(code)) else panic("each of those is a character")
+  line = each("port O{char}ban", "port \"{char}Oban\"", "port Oban{char}", "port Oban # {char}")
+  expect shown(line) == "error: the line has the control character U+{code.hex(4).upper_ascii()}"
+}
