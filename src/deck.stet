@@ -88,8 +88,6 @@ fn find_collisions(vehicles: [Vehicle]) -> List<Collision> {
     if at == 0 { continue }
     ahead = vehicles[furthest]
     if ahead.lane == behind.lane and behind.front < ahead.rear {
-      prove vehicles[..at].count_of(ahead) >= 1 and vehicles[at..].count_of(behind) >= 1
-      prove if ahead == behind { vehicles.count_of(ahead) > 1 }
       collisions.push(Collision { ahead, behind })
     }
 

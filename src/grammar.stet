@@ -105,12 +105,10 @@ pub proof fn nothing_is_dropped(text: [u8]) {
   if text.size == 0 or text == "#" or text.starts_with("# ") { return }
   if text[0] == ' ' {
     nothing_is_dropped(text[1..])
-    prove ink(text) == ink(text[1..])
   } else if word_at_start(text) is some((word, size)) {
     nothing_is_dropped(text[size..])
     prove ink(text[..size]) == ink(word)
     prove ink(text) == ink(word) + ink(text[size..])
-    if words_in(text[size..]) is some(more) { flat_map_join([word], more, each => ink(each)) }
   }
 }
 

@@ -82,14 +82,10 @@ pub proof fn good_names_are_distinct(draft: Draft) {
 
   prove every at, port in draft.ports {
     not is_badly_declared(draft, port.line) and not is_repeat(draft.ports, at)
-  } by {
-    prove not has_bad_name(draft, port.line)
   }
 
   prove every at, lane in draft.lanes {
     not is_badly_declared(draft, lane.line) and not is_repeat(draft.lanes, at)
-  } by {
-    prove not has_bad_name(draft, lane.line)
   }
 }
 
