@@ -1,4 +1,6 @@
 // The command: reads one manifest, and prints its unloading sequence or why it's rejected.
+must not panic
+
 import cli
 import io
 import ./problems { Rejected }

@@ -13,6 +13,10 @@ pub data Manifest {
   vehicles: List<Vehicle>,
 }
 
+pub spec fn Manifest.has_places_for(self, vehicles: [Vehicle]) -> Bool {
+  every vehicle in vehicles { vehicle.lane < @lanes.size and vehicle.port < @ports.size }
+}
+
 spec fn declares(declarations: [Declaration], name: Text) -> Bool {
   any declaration in declarations { declaration.name == name }
 }

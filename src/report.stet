@@ -4,7 +4,7 @@ import ./deck { Metres, Vehicle }
 import ./manifest { Manifest }
 import ./problems { Problem }
 import ./segregation { Clash }
-import ./unloading { Fault, can_be_driven }
+import ./unloading { Fault, can_be_driven, is_real }
 
 const columns: List<unicode.Align> = [:right, :left, :left, :right, :left]
 
@@ -49,7 +49,7 @@ spec fn is_row(row: [Text], number: Int, vehicle: Vehicle, manifest: Manifest) -
 
 // Every port gets a heading, even if nothing leaves there.
 pub fn sequence_text(manifest: Manifest, sequence: [Vehicle]) -> Text {
-  proved require can_be_driven(sequence)
+  proved require can_be_driven(sequence) and manifest.has_places_for(sequence)
   claim is_printout(result, manifest, sequence)
 
   var sections = List<Text>()
@@ -61,6 +61,7 @@ pub fn sequence_text(manifest: Manifest, sequence: [Vehicle]) -> Text {
 }
 
 fn section_text(manifest: Manifest, port: Text, leaving: [Vehicle]) -> Text {
+  proved require manifest.has_places_for(leaving)
   claim is_section(result, port, leaving, manifest)
 
   var rows = List<List<Text>>()
@@ -137,6 +138,8 @@ spec fn cites(problem: Problem, vehicle: Vehicle, other: Vehicle, ending: [u8]) 
 }
 
 pub fn describe(manifest: Manifest, fault: Fault) -> Problem {
+  proved require manifest.has_places_for(manifest.vehicles)
+  proved require is_real(fault, manifest.vehicles, manifest.rules)
   claim points_to(result, fault, manifest)
 
   match fault {

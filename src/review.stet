@@ -25,7 +25,7 @@ spec fn Approved.is_right_for(self, draft: Draft) -> Bool {
     and is_safe(@manifest.vehicles, @manifest.rules)
     and is_permutation(@sequence, @manifest.vehicles)
     and can_be_driven(@sequence)
-    and every vehicle in @sequence { vehicle.port < @manifest.ports.size }
+    and @manifest.has_places_for(@sequence)
 }
 
 // True if the manifest isn't sound, and each problem is on a line that's at fault.
