@@ -41,6 +41,12 @@ fn main() -> u8 {
     io.write_stdout returned _ or (cli.report called and review.review never called)
   }
 
+  // It only stops short of a verdict for its command line, or a file that can't be read.
+  claim review.review called
+    or cli.report called
+    or io.reader_or_stdin failed _
+    or io.Reader.read_all failed _
+
   claim (result == 1) == (review.review failed _)
   claim after review.review(_) failed rejected { print_problems(_, rejected) called }
   claim after review.review(_) returned _ { io.write_stdout called }
