@@ -49,17 +49,39 @@ A manifest is UTF-8 text with one statement on each line.
 
 ## What's proved, and what's only tested
 
-Proved, for the vehicles and the table as they were read from the text:
+A manifest is *sound* if every line can be read, it has a port and a lane, no name is undeclared or
+declared twice, and no vehicle overlaps another, is trapped or has a forbidden neighbor.
 
-- No sequence is printed if a vehicle is trapped, if forbidden groups are neighbors, if two vehicles
-  overlap in a lane, or if a vehicle or a rule uses an undeclared cargo group. No vehicle or rule is
-  lost or changed on its way to those checks.
-- A plan that passes still has no forbidden neighbors after the unloading at any port.
-- Once its names have been accepted, a plan with none of those faults passes. Each trapped vehicle
-  and each pair of forbidden neighbors that's found is a real one.
-- The unloading order has every vehicle once, follows the calling order, and never puts a vehicle
-  before one that stands ahead of it in its lane.
+Proved, for any input, starting from its bytes:
 
-Only tested: reading the text, refusing repeated names and accepting good ones, laying the sequence
-out under each port, the errors' wording and line numbers, and the exit codes. The tests compare the
-program, from text to text, with a separate model on random decks, and run it on 200,000 vehicles.
+- **A manifest passes if it's sound, and only then.** A plan that passes still has no forbidden
+  neighbors after the unloading at any port.
+- **No line is skipped or misread.** Each port, lane, group, rule and vehicle reaches the checks as
+  its line gives it, with distances exact to the millimetre. [src/grammar.stet](src/grammar.stet)
+  states what a line means.
+- **The printed sequence has every vehicle once, under its own port,** with the ports in calling
+  order. No vehicle comes before one that stands ahead of it in its lane.
+- **Every error is on a line that's at fault,** unless it's about a missing port or lane. Each line
+  that can't be read gets an error. If all can be read, so does each line with a bad name. An error
+  about two vehicles gives the other's line, and for neighbors, the line of a rule that forbids
+  them.
+- **The exit code follows the verdict.** It's 1 just when the manifest is rejected. Apart from
+  `--help`, it's 0 just when the sequence was written, and nothing else goes to standard output.
+- **It can't crash on a panic,** though it can run out of memory.
+
+The proofs stop at these, which are only tested:
+
+- Lining up a port's rows. The proof covers the heading, and the rows that are given to the
+  library's table formatter, whose answer goes under that heading. Writing a distance in a row is
+  only tested.
+- Which characters count as control characters, and which names differ only in case. The proofs use
+  the library's answers, as the code does.
+- The rest of each error's wording, including the line in "already declared on line N", the errors'
+  order, and printing them to standard error as `FILE:LINE: message`.
+- That every overlap, trap and forbidden pair is reported as NOTES.md says, and only once. The proof
+  is that there's at least one error, and that each is real.
+- The order of the lanes at a port, the command line, opening the file, and exit codes 2 and 3.
+
+The tests compare whole answers, apart from their padding, with those of a separate model. Its
+random manifests have distances in millimetres, awkward, undeclared and repeated names, and varied
+spacing, quotes and comments. A script runs the built program on 200,000 vehicles.
