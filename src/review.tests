@@ -74,3 +74,20 @@ test "a vehicle that can't be read doesn't make neighbors of the two around it" 
     "vehicle Straw lane A at 20 length 8 to Coll cargo hay",
   ]) == "11: the length has to be more than 0"
 }
+
+test "a group that reads the same as another doesn't escape its rule" {
+  expect verdict([
+    "group fuel\u{200b}",
+    "vehicle Tanker lane A at 0 length 12 to Coll cargo fuel\u{200b}",
+    "vehicle Straw lane A at 12 length 8 to Coll cargo hay",
+  ]) == "10: the cargo group \"fuel\u{200b}\" is already declared on line 7"
+}
+
+test "a lane that reads the same as another doesn't hide a trapped vehicle" {
+  expect verdict([
+    "lane \"Port side\"",
+    "lane \"Port\u{a0}side\"",
+    "vehicle Van lane \"Port side\" at 0 length 6 to Tiree cargo cars",
+    "vehicle Car lane \"Port\u{a0}side\" at 6 length 4 to Coll cargo cars",
+  ]) == "11: the lane \"Port\u{a0}side\" is already declared on line 10"
+}
