@@ -1,3 +1,6 @@
+import random
+import unicode
+
 const header = "port Coll\nport Tiree\nlane A\nlane B\ngroup hay\n"
 
 fn errors(input: Str) -> List<Text> {
@@ -46,6 +49,60 @@ test "a name is a repeat whatever its case, its outer spaces or the way its acce
   name = each("KØD É", " kød é", "kød é ", "kød e\u{301}")
   expect errors("{header}group \"kød é\"\ngroup \"{name}\"")
     == ["7: the cargo group \"{name}\" is already declared on line 6"]
+}
+
+// Draws a range first, so that the long runs of unassigned characters don't crowd out the rest.
+fn char_with(property: Str, edit rng: random.Rng) -> Char {
+  ranges = unicode.property_ranges(property) else panic("Unicode has that property")
+  at = 2 * rng.below(ranges.size / 2)
+  char = Char.of(u32(rng.between(ranges[at], ranges[at + 1]))) else panic("it's a character")
+  if char.is_unsafe_to_print() { char_with(property, edit rng) } else { char }
+}
+
+// Types the name in any case, with any run of spaces for a space, and invisible characters
+// anywhere.
+fn retyped(name: Str, edit rng: random.Rng) -> Text {
+  var typed = ""
+  for char in (if rng.chance(0.5) { name } else { unicode.nfd(" {name} ") }).chars {
+    if char == ' ' {
+      for _ in 0..rng.between(1, 2) { typed.push_char(char_with("White_Space", edit rng)) }
+    } else {
+      typed.push_char(if rng.chance(0.2) { unicode.upper_char(char) } else { char })
+    }
+
+    if rng.chance(0.2) {
+      typed.push_char(char_with("Default_Ignorable_Code_Point", edit rng))
+    }
+  }
+
+  typed
+}
+
+// Some of these differ only by an accent, or by where a space is.
+const readings: List<Text> = [
+  "fuel", "fuel oil", "fueloil", "B AB 12", "BA B 12", "é", "e", "干 草",
+]
+
+test "two names are repeats just when they read the same, however they're typed" (seed: u64) {
+  var rng = random.new(seed)
+  (keyword, kind, rest) = each(
+    ("port", "port", ""),
+    ("lane", "lane", ""),
+    ("group", "cargo group", ""),
+    ("vehicle", "vehicle", "lane A at 0 length 5 to Coll cargo hay"),
+  )
+  for a in readings {
+    for b in readings {
+      first = retyped(a, edit rng)
+      second = retyped(b, edit rng)
+      found = errors("{header}{keyword} \"{first}\" {rest}\n{keyword} \"{second}\" {rest}")
+      if a == b {
+        expect found == ["7: the {kind} \"{second}\" is already declared on line 6"]
+      } else {
+        expect found.is_empty()
+      }
+    }
+  }
 }
 
 test "a rule may be repeated, and different kinds of thing may share a name" {
