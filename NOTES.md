@@ -12,9 +12,10 @@ Where the spec is silent, this is what the program does until the owner says oth
   deck, at every port, and positions are measured from that end.
 - **Can the ferry call at a port twice?** Not under one name, since a vehicle's destination would be
   a guess. Each call needs its own name, such as `Coll` and `"Coll (return)"`.
-- **Should names that only look alike count as repeats?** They don't. If `fuel` and a `fuel` with a
-  zero-width space or a Cyrillic letter are both declared, they're two groups, and a rule about one
-  doesn't cover the other. If only one is declared, using the other is an error.
+- **Should names whose letters or dashes only look alike count as repeats?** They don't. If `fuel`
+  and a `fuel` with a Cyrillic letter are both declared, they're two groups, and a rule about one
+  doesn't cover the other. If only one is declared, using the other is an error. Allowing only
+  certain letters in a name would stop that, but would refuse some real names.
 
 ## Rules that must always hold
 
@@ -36,8 +37,10 @@ Where the spec is silent, this is what the program does until the owner says oth
   the one that reaches furthest back. Of two at the same position, the later line is blamed.
 - A trapped vehicle gets one error. It names the nearest of the vehicles ahead that stay longest.
 - A forbidden pair gets one error, on the line of the vehicle that's behind or in the later lane.
-- Two ports, lanes, groups or vehicles can't share a name, even if its case differs. A `segregate`
-  line may be repeated, and an error then gives one of those lines.
+- Two ports, lanes, groups or vehicles can't share a name, even if they differ in case, in how an
+  accent or a space was typed, or by invisible characters. Where a space stands does count, so
+  `"B AB 12"` and `"BA B 12"` are two names.
+- A `segregate` line may be repeated, and an error then gives one of those lines.
 - Statements may come in any order, and a name may be used above its declaration.
 - A manifest needs a port and a lane, but may have no vehicles.
 - Bumpers may touch. A length has to be more than 0, and a position can't be negative.

@@ -1,6 +1,6 @@
 // Looks up a Draft's names, so that only declared ports, lanes and cargo groups get any further.
-import unicode
 import ./deck { Vehicle }
+import ./names
 import ./problems { Problem, Rejected, blames }
 import ./segregation { Table }
 import ./syntax { Declaration, Draft, Entry, Rule }
@@ -47,7 +47,7 @@ spec fn uses_undeclared_group(draft: Draft, line: Int) -> Bool {
     )
 }
 
-// True if the line declares a name that an earlier one did, in whatever case.
+// True if the line declares a name that an earlier one did, however it was typed.
 spec fn declares_again(declarations: [Declaration], line: Int) -> Bool {
   any at in 0..declarations.size {
     declarations[at].line == line and is_repeat(declarations, at)
@@ -56,7 +56,7 @@ spec fn declares_again(declarations: [Declaration], line: Int) -> Bool {
 
 spec fn is_repeat(declarations: [Declaration], at: Int) -> Bool {
   0 <= at < declarations.size and any earlier in 0..at {
-    unicode.name_key(declarations[earlier].name) == unicode.name_key(declarations[at].name)
+    names.key(declarations[earlier].name) == names.key(declarations[at].name)
   }
 }
 
@@ -219,8 +219,8 @@ fn bad_declarations(draft: Draft) -> List<Problem> {
     + repeats("vehicle", vehicles)
 }
 
-// Names that differ only in case count as repeats. If `Fuel` and `fuel` could both be declared, a
-// rule about one would seem to cover the other.
+// Names that read the same count as repeats. If `Fuel` and `fuel` could both be declared, a rule
+// about one would seem to cover the other.
 fn repeats(kind: Str, declarations: [Declaration]) -> List<Problem> {
   claim every place: Int? {
     blames(result, place) == (place is some(line) and declares_again(declarations, line))
@@ -228,9 +228,9 @@ fn repeats(kind: Str, declarations: [Declaration]) -> List<Problem> {
 
   var problems = List<Problem>(), first_lines = Map<Text, Int>()
   for at, declaration in declarations {
-    invariant every i in 0..at { first_lines.has(unicode.name_key(declarations[i].name)) }
+    invariant every i in 0..at { first_lines.has(names.key(declarations[i].name)) }
     invariant every seen, _ in first_lines {
-      any i in 0..at { unicode.name_key(declarations[i].name) == seen }
+      any i in 0..at { names.key(declarations[i].name) == seen }
     }
 
     invariant every place: Int? {
@@ -238,7 +238,7 @@ fn repeats(kind: Str, declarations: [Declaration]) -> List<Problem> {
         == any i in 0..at { place == declarations[i].line and is_repeat(declarations, i) }
     }
 
-    key = unicode.name_key(declaration.name)
+    key = names.key(declaration.name)
     if first_lines.get(key) is some(first_line) {
       message = "the {kind} \"{declaration.name}\" is already declared on line {first_line}"
       problems.push(Problem { line: declaration.line, message })

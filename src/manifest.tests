@@ -44,7 +44,7 @@ test "no name is declared twice, even in another case" {
   ]
 }
 
-// The claims and the code both use unicode.name_key, so no proof checks which names are alike.
+// The claims and the code both use names.key, so no proof checks which names are alike.
 test "a name is a repeat whatever its case, its outer spaces or the way its accent was typed" {
   name = each("KØD É", " kød é", "kød é ", "kød e\u{301}")
   expect errors("{header}group \"kød é\"\ngroup \"{name}\"")
