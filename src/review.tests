@@ -91,3 +91,17 @@ test "a lane that reads the same as another doesn't hide a trapped vehicle" {
     "vehicle Car lane \"Port\u{a0}side\" at 6 length 4 to Coll cargo cars",
   ]) == "11: the lane \"Port\u{a0}side\" is already declared on line 10"
 }
+
+test "a lane whose name can't be seen doesn't keep its neighbors apart" {
+  expect verdict([
+    "lane \u{a0}",
+    "lane C",
+    "vehicle Tanker lane B at 0 length 12 to Coll cargo fuel",
+    "vehicle Straw lane C at 0 length 8 to Coll cargo hay",
+  ]) == "10: a word has only invisible characters, such as U+00A0"
+}
+
+test "the sequence never lists a vehicle whose name can't be seen" {
+  expect verdict(["vehicle \u{200b} lane A at 0 length 4 to Coll cargo cars"])
+    == "10: a word has only invisible characters, such as U+200B"
+}
