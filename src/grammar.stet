@@ -1,5 +1,6 @@
 // What a manifest's text says, as README.md describes it. None of this is built. The reader is
 // proved to agree with it, so it mustn't call the reader's code.
+import unicode
 
 pub spec fn lines_of(input: [u8]) -> List<List<u8>> {
   text = input.strip_prefix("\u{feff}") else input
@@ -86,6 +87,13 @@ pub spec fn word_at_start(text: [u8]) -> (List<u8>, Int)? {
   } else {
     word = text[..text.find_or_end(' ')]
     if word.size == 0 or word.has('"') { none } else { (word, word.size) }
+  }
+}
+
+// True if the word has a character that a reader can see.
+pub spec fn is_visible(word: [u8]) -> Bool {
+  word.utf8() is some(text) and any char in text.chars {
+    not char.is_space() and not unicode.is_default_ignorable(char)
   }
 }
 

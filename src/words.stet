@@ -1,5 +1,5 @@
 // Splits one line of a manifest into words.
-import ./grammar { is_printable, word_at_start, words_in, words_of }
+import ./grammar { is_printable, is_visible, word_at_start, words_in, words_of }
 
 pub data Unreadable { message: Text }
 
@@ -7,6 +7,11 @@ pub data Unreadable { message: Text }
 pub fn split(line: [u8]) -> List<Text> fails Unreadable {
   claim succeeds == (words_of(line) is not none)
   claim if succeeds { words_of(line) == result.map(word => word.bytes) }
+
+  // Every name is one of these words, so nothing is declared under a name that can't be seen.
+  claim if succeeds {
+    every word in result { is_visible(word) }
+  }
 
   text = printable_text(line)
   var words = List<Text>(), rest = text.trim_start_chars(" ")
