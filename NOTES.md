@@ -40,6 +40,8 @@ Where the spec is silent, this is what the program does until the owner says oth
 - Two ports, lanes, groups or vehicles can't share a name, even if they differ in case, in how an
   accent or a space was typed, or by invisible characters. Where a space stands does count, so
   `"B AB 12"` and `"BA B 12"` are two names.
+- A name needs a character that can be seen, whether or not it's in quotes. A tab inside quotes is
+  read as a space.
 - A `segregate` line may be repeated, and an error then gives one of those lines.
 - Statements may come in any order, and a name may be used above its declaration.
 - A manifest needs a port and a lane, but may have no vehicles.

@@ -74,8 +74,8 @@ The proofs stop at these, which are only tested:
 - Lining up a port's rows. The proof covers the heading, and the rows that are given to the
   library's table formatter, whose answer goes under that heading. Writing a distance in a row is
   only tested.
-- Which characters count as control characters, and which names read the same. The proofs use the
-  same answers as the code does.
+- Which characters count as control characters or as invisible, and which names read the same. The
+  proofs use the same answers as the code does.
 - The rest of each error's wording, including the line in "already declared on line N", the errors'
   order, and printing them to standard error as `FILE:LINE: message`.
 - That every overlap, trap and forbidden pair is reported as NOTES.md says, and only once. The proof

@@ -71,6 +71,7 @@ pub spec fn words_in(text: [u8]) -> List<List<u8>>? {
   if text.size == 0 or text == "#" or text.starts_with("# ") { return [] }
   if text[0] == ' ' { return words_in(text[1..]) }
   (word, size) = try word_at_start(text)
+  if not is_visible(word) { return none }
   [word] + try words_in(text[size..])
 }
 
@@ -82,8 +83,7 @@ pub spec fn word_at_start(text: [u8]) -> (List<u8>, Int)? {
     close = 1 + try text[1..].find('"')
     name = text[1..close]
     is_whole = close + 1 == text.size or text[close + 1] == ' '
-    is_blank = every code in utf8_chars(name) { is_blank_char(code) }
-    if is_whole and not is_blank { (name, close + 1) } else { none }
+    if is_whole { (name, close + 1) } else { none }
   } else {
     word = text[..text.find_or_end(' ')]
     if word.size == 0 or word.has('"') { none } else { (word, word.size) }
@@ -92,7 +92,7 @@ pub spec fn word_at_start(text: [u8]) -> (List<u8>, Int)? {
 
 // True if the word has a character that a reader can see.
 pub spec fn is_visible(word: [u8]) -> Bool {
-  word.utf8() is some(text) and any char in text.chars {
+  word.size <= Size.max_items() and word.utf8() is some(text) and any char in text.chars {
     not char.is_space() and not unicode.is_default_ignorable(char)
   }
 }

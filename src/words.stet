@@ -1,4 +1,5 @@
 // Splits one line of a manifest into words.
+import unicode
 import ./grammar { is_printable, is_visible, word_at_start, words_in, words_of }
 
 pub data Unreadable { message: Text }
@@ -30,6 +31,7 @@ pub fn split(line: [u8]) -> List<Text> fails Unreadable {
       }
 
     (word, after) = first_word(rest)
+    check_visible(word)
     words.push(word)
     proof spaces_are_skipped(after)
     rest = after.trim_start_chars(" ")
@@ -49,8 +51,7 @@ fn printable_text(line: [u8]) -> Text fails Unreadable {
       == every other in _rest.chars { other == '\t' or not other.is_unsafe_to_print() }
 
     if char != '\t' and char.is_unsafe_to_print() {
-      code = Int(char).hex(4).upper_ascii()
-      fail Unreadable { message: "the line has the control character U+{code}" }
+      fail Unreadable { message: "the line has the control character {code_of(char)}" }
     }
   }
 
@@ -78,13 +79,26 @@ fn first_word(text: Str) -> (Str, Str) fails Unreadable {
   }
 
   (name, some(after)) = quoted.cut('"') else fail Unreadable { message: "a quote isn't closed" }
-  if name.is_blank() { fail Unreadable { message: "a name can't be blank" } }
   if not (after.is_empty() or after.starts_with(" ")) {
     fail Unreadable { message: "quotes have to go around a whole name" }
   }
 
   (name, after)
 }
+
+fn check_visible(word: Str) fails Unreadable {
+  claim succeeds == is_visible(word)
+
+  if word.chars.any(char => not char.is_space() and not unicode.is_default_ignorable(char)) {
+    return
+  }
+
+  hidden = word.chars.first_where(char => char != ' ')
+    else fail Unreadable { message: "a name can't be blank" }
+  fail Unreadable { message: "a word has only invisible characters, such as {code_of(hidden)}" }
+}
+
+fn code_of(char: Char) -> Text { "U+{Int(char).hex(4).upper_ascii()}" }
 
 proof fn spaces_are_skipped(text: [u8]) {
   claim words_in(text.trim_start_chars(" ")) == words_in(text)

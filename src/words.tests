@@ -23,8 +23,19 @@ test "a comment is a whole line, or follows a # on its own" {
 test "stray quotes are refused" {
   expect shown(`port "Oban`) == "error: a quote isn't closed"
   expect shown(`port " "`) == "error: a name can't be blank"
+  expect shown(`port ""`) == "error: a name can't be blank"
   expect shown(`port Ob"an"`) == "error: quotes have to go around a whole name"
   expect shown(`port "Ob"an`) == "error: quotes have to go around a whole name"
+}
+
+// The grammar and the reader both ask the library which characters can't be seen.
+test "a word needs a character that can be seen, whether or not it's in quotes" {
+  code = each(0xa0, 0xad, 0x2003, 0x200b, 0x2060, 0x3000, 0x3164, 0xfe0f, 0xfeff, 0xe0020)
+  char = Char.of(u32(code)) else panic("each of those is a character")
+  line = each("{char}", "port {char}", "port \" {char} \"", "port Oban {char}{char}")
+  expect shown(line)
+    == "error: a word has only invisible characters, such as U+{code.hex(4).upper_ascii()}"
+  expect shown("port {char}Oban") == "port|{char}Oban"
 }
 
 test "a comment can't hide what looks like another line" {
