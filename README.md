@@ -67,7 +67,7 @@ Proved, for any input, starting from its bytes:
   them.
 - **The exit code follows the verdict.** It's 1 just when the manifest is rejected. Apart from
   `--help`, it's 0 just when the sequence was written, and nothing else goes to standard output.
-- **It can't crash on a panic,** though it can run out of memory.
+- **It can't crash on a panic, or loop forever on a manifest,** though it can run out of memory.
 
 The proofs stop at these, which are only tested:
 

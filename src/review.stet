@@ -59,6 +59,7 @@ spec fn are_faults_of(problems: [Problem], resolved: Manifest) -> Bool {
 pub fn review(input: [u8]) -> Text fails Rejected {
   claim if succeeds { is_sequence_for(result, input) }
   claim if fails Rejected { problems: reported } { are_errors_in(reported, input) }
+  claim terminates  // Or else a hang would meet both of those.
 
   approved = approve(syntax.parse(input))
   report.sequence_text(approved.manifest, approved.sequence)
