@@ -4,6 +4,10 @@
 
 Where the spec is silent, this is what the program does until the owner says otherwise.
 
+- **Should a manifest have to show that it's complete?** It doesn't, so a file that was cut short is
+  judged on what's left. If the lines that were lost held a rule or a vehicle, a plan that would be
+  rejected can pass. Requiring a last line such as `end` would catch that, but every manifest
+  written so far would need one.
 - **Does a gap keep two vehicles in a lane apart?** The spec gives no safe distance, so no gap is
   enough. Two vehicles are nose to tail unless another vehicle stands between them.
 - **Are vehicles that only meet corner to corner neighbors?** The spec says "partly overlap", so
@@ -43,7 +47,8 @@ Where the spec is silent, this is what the program does until the owner says oth
 - A name needs a character that can be seen, whether or not it's in quotes. A tab inside quotes is
   read as a space.
 - A `segregate` line may be repeated, and an error then gives one of those lines.
-- Statements may come in any order, and a name may be used above its declaration.
+- Only the order of the ports and of the lanes affects the verdict. Statements may be mixed, and a
+  name may be used above its declaration.
 - A manifest needs a port and a lane, but may have no vehicles.
 - Bumpers may touch. A length has to be more than 0, and a position can't be negative.
 - A distance may be written as `.5` or `5.`, and may have zeros after its third decimal. A vehicle's

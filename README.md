@@ -44,6 +44,7 @@ A manifest is UTF-8 text with one statement on each line.
 - Every lane empties through the same end of the deck. Distances have at most three decimals.
 - Put double quotes around a name that has spaces. Spell each name exactly as it's declared.
 - A line that starts with `#` is a comment, and so is whatever follows a `#` that stands alone.
+- Nothing marks the end of a manifest, so a file that was cut short is judged on what's left.
 - Two vehicles are neighbors if they're in one lane with no vehicle between them, however wide the
   gap, or in adjoining lanes and overlapping by any length.
 
