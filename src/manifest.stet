@@ -2,8 +2,8 @@
 import ./deck { Vehicle }
 import ./names
 import ./problems { Problem, Rejected, blames }
-import ./segregation { Table }
-import ./syntax { Declaration, Draft, Entry, Rule }
+import ./rulebook { Table }
+import ./syntax { Declaration, Draft, Entry }
 
 // A vehicle's port and lane are indexes into these lists.
 pub data Manifest {
@@ -113,16 +113,9 @@ spec fn stands_for(vehicle: Vehicle, entry: Entry, draft: Draft) -> Bool {
 pub spec fn Manifest.is_true_to(self, draft: Draft) -> Bool {
   @ports == draft.ports
     and @lanes == draft.lanes
-    and has_same_rules(@rules, draft.rules)
+    and @rules.rules == draft.rules
     and @vehicles.size == draft.vehicles.size
     and every at in 0..@vehicles.size { stands_for(@vehicles[at], draft.vehicles[at], draft) }
-}
-
-spec fn has_same_rules(built: Table, rules: [Rule]) -> Bool {
-  rules.all(rule => built.rules.has((rule.first, rule.second)))
-    and every groups, line in built.rules {
-      rules.has(Rule { first: groups.0, second: groups.1, line })
-    }
 }
 
 pub fn resolve(draft: Draft) -> Manifest fails Rejected {
@@ -153,7 +146,7 @@ pub fn resolve(draft: Draft) -> Manifest fails Rejected {
     group: entry.group,
   })
 
-  Manifest { ports: draft.ports, lanes: draft.lanes, rules: table_of(draft.rules), vehicles }
+  Manifest { ports: draft.ports, lanes: draft.lanes, rules: Table { rules: draft.rules }, vehicles }
 }
 
 fn index_by_name(declarations: [Declaration]) -> Map<Text, Size> {
@@ -163,14 +156,6 @@ fn index_by_name(declarations: [Declaration]) -> Map<Text, Size> {
   var index = Map<Text, Size>()
   for at, declaration in declarations { index[declaration.name] = at }
   index
-}
-
-fn table_of(rules: [Rule]) -> Table {
-  claim has_same_rules(result, rules)
-
-  var lines = Map<(Text, Text), Int>()
-  for rule in rules { lines[(rule.first, rule.second)] = rule.line }
-  Table { rules: lines }
 }
 
 // A misspelled group in a rule matters as much as one on a vehicle, since it would void the rule.

@@ -252,15 +252,15 @@ fn Plan.sail(self, edit errors: Errors) -> List<Text> {
   log
 }
 
-// A rule is named by its groups, since an error may give any of the lines that state it.
-fn rule_name(a: Int, b: Int) -> Text { "rule {min(a, b)}-{max(a, b)}" }
-
 fn Plan.check_pair(self, v: Parked, relation: Str, other: Parked, edit errors: Errors) {
-  name = rule_name(v.group, other.group)
-  if @rules.any(rule => rule_name(rule.first, rule.second) == name) {
+  broken =
+    @rules.filter(rule => [rule.first, rule.second].sorted() == [v.group, other.group].sorted())
+  if broken.min_by(rule => rule.line) is some(rule) {
     neighbor = "{other.name} ({@groups[other.group]}, line {other.line})"
-    message = "{v.name} ({@groups[v.group]}) is {relation} {neighbor}, which {name} forbids"
-    errors.push_unique((v.line, message))
+    subject = "{v.name} ({@groups[v.group]})"
+    errors.push_unique(
+      (v.line, "{subject} is {relation} {neighbor}, which line {rule.line} forbids")
+    )
   }
 }
 
@@ -295,9 +295,9 @@ fn expected_verdict(plan: Plan) -> List<Text> {
 }
 
 // Returns the program's whole answer, without the padding that lines up its columns.
-fn actual_verdict(plan: Plan, text: Str) -> List<Text> {
+fn actual_verdict(text: Str) -> List<Text> {
   printed = review.review(text) catch e {
-    errors = e.problems.map(problem => (problem.line else 0, plan.naming_rules(problem.message)))
+    errors = e.problems.map(problem => (problem.line else 0, problem.message))
     if not errors.map(error => error.0).is_sorted() { return ["the errors aren't in line order"] }
     return shown(errors)
   }
@@ -305,20 +305,11 @@ fn actual_verdict(plan: Plan, text: Str) -> List<Text> {
   printed.lines().map(line => line.words().list().join(" "))
 }
 
-fn Plan.naming_rules(self, message: Str) -> Text {
-  var text: Text = message
-  for rule in @rules {
-    text = text.replace("line {rule.line} forbids", "{rule_name(rule.first, rule.second)} forbids")
-  }
-
-  text
-}
-
 test "the program agrees with the model" (seed: u64) {
   var rng = random.new(seed)
   for _ in 0..20 {
     plan = random_plan(edit rng)
-    expect actual_verdict(plan, manifest_text(plan, edit rng)) == expected_verdict(plan)
+    expect actual_verdict(manifest_text(plan, edit rng)) == expected_verdict(plan)
   }
 }
 

@@ -60,6 +60,19 @@ test "faults are given in line order, and name the other lines that are involved
     """
 }
 
+test "of repeated rules the earliest is cited, whichever way round they're written" {
+  expect verdict([
+    "vehicle Straw lane A at 0 length 8 to Coll cargo hay",
+    "vehicle Tanker lane A at 8 length 12 to Coll cargo fuel",
+    "vehicle Bales lane B at 8 length 1 to Coll cargo hay",
+    "segregate hay fuel",
+    "segregate fuel hay",
+  ]) == """
+    11: Tanker (fuel) is nose to tail with Straw (hay, line 10), which line 9 forbids
+    12: Bales (hay) is alongside Tanker (fuel, line 11), which line 9 forbids
+    """
+}
+
 test "a collision gives both vehicles' extents" {
   expect verdict([
     "vehicle Car lane A at 5.5 length 4 to Coll cargo cars",

@@ -1,22 +1,9 @@
 // The rule that vehicles whose cargo groups are segregated may not be neighbors.
 import ./deck { Deck, Vehicle, are_level, is_ahead }
+import ./rulebook { Lookup, Table }
 
-// Maps two groups, in the order that they were written, to the line that segregates them.
-pub data Table { rules: Map<(Text, Text), Int> }
-
-pub spec fn Table.forbids(self, a: Vehicle, b: Vehicle) -> Bool {
-  @rules.has((a.group, b.group)) or @rules.has((b.group, a.group))
-}
-
-pub spec fn Table.forbids_on(self, line: Int, a: Vehicle, b: Vehicle) -> Bool {
-  @rules.get((a.group, b.group)) == line or @rules.get((b.group, a.group)) == line
-}
-
-fn Table.rule_line(self, a: Vehicle, b: Vehicle) -> Int? {
-  claim (result is not none) == @forbids(a, b)
-  claim if result is some(line) { @forbids_on(line, a, b) }
-
-  @rules.get((a.group, b.group)) else @rules.get((b.group, a.group))
+pub spec fn forbids(segregation: Table, a: Vehicle, b: Vehicle) -> Bool {
+  any rule in segregation.rules { rule.names(a.group, b.group) }
 }
 
 // However wide the gap is, only another vehicle separates two in the same lane.
@@ -34,7 +21,12 @@ pub data Clash { first: Vehicle, second: Vehicle, rule_line: Int }
 pub spec fn Clash.is_among(self, vehicles: [Vehicle], segregation: Table) -> Bool {
   vehicles.has(@first)
     and vehicles.has(@second)
-    and segregation.forbids_on(@rule_line, @first, @second)
+    and (any rule in segregation.rules {
+      rule.line == @rule_line and rule.names(@first.group, @second.group)
+    })
+    and every rule in segregation.rules {
+      if rule.names(@first.group, @second.group) { @rule_line <= rule.line }
+    }
 }
 
 pub spec fn has_pair(clashes: [Clash], a: Vehicle, b: Vehicle) -> Bool {
@@ -49,18 +41,19 @@ pub fn find_nose_to_tail(deck: Deck, segregation: Table) -> List<Clash> {
 
   claim every a in deck.vehicles {
     every b in deck.vehicles {
-      if are_nose_to_tail(a, b, deck.vehicles) and segregation.forbids(a, b) {
+      if are_nose_to_tail(a, b, deck.vehicles) and forbids(segregation, a, b) {
         has_pair(result, a, b)
       }
     }
   }
 
   vehicles = deck.vehicles
+  lookup = Lookup(segregation.rules)
   var found = List<Clash>()
   for at in 1..vehicles.size {
     first = vehicles[at - 1]
     second = vehicles[at]
-    if first.lane == second.lane and segregation.rule_line(first, second) is some(rule_line) {
+    if first.lane == second.lane and lookup.earliest(first.group, second.group) is some(rule_line) {
       found.push(Clash { first, second, rule_line })
     }
   }
@@ -75,19 +68,20 @@ pub fn find_alongside(deck: Deck, segregation: Table) -> List<Clash> {
 
   claim every a in deck.vehicles {
     every b in deck.vehicles {
-      if are_alongside(a, b) and segregation.forbids(a, b) { has_pair(result, a, b) }
+      if are_alongside(a, b) and forbids(segregation, a, b) { has_pair(result, a, b) }
     }
   }
 
+  lookup = Lookup(segregation.rules)
   var found = List<Clash>()
   for first in deck.vehicles {
     beside = vehicles_alongside(deck, first)
     for seen, second in beside {
       invariant every b in beside[..seen] {
-        if segregation.forbids(first, b) { has_pair(found, first, b) }
+        if forbids(segregation, first, b) { has_pair(found, first, b) }
       }
 
-      if segregation.rule_line(first, second) is some(rule_line) {
+      if lookup.earliest(first.group, second.group) is some(rule_line) {
         found.push(Clash { first, second, rule_line })
       }
     }

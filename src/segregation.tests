@@ -1,9 +1,13 @@
 import ./deck { Metres }
+import ./rulebook { Rule }
 import ./samples { vehicle }
 
 fn clashes(vehicles: [Vehicle]) -> List<Text> {
   segregation = Table {
-    rules: Map.of_pairs([(("fuel", "hay"), 7), (("fireworks", "fireworks"), 8)]),
+    rules: [
+      Rule { first: "fuel", second: "hay", line: 7 },
+      Rule { first: "fireworks", second: "fireworks", line: 8 },
+    ],
   }
 
   deck = Deck(vehicles)

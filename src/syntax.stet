@@ -5,10 +5,10 @@ import ./grammar {
   words_on,
 }
 import ./problems { Problem, Rejected }
+import ./rulebook { Rule }
 import ./words { Unreadable }
 
 pub data Declaration { name: Text, line: Int }
-pub data Rule { first: Text, second: Text, line: Int }
 
 pub data Entry {
   name: Text,
@@ -48,7 +48,7 @@ spec fn Draft.has_lines_up_to(self, lines: [List<u8>], last: Int) -> Bool {
     and are_declared(@lanes, "lane", lines, last)
     and are_declared(@groups, "group", lines, last)
     and @rules.map(rule => rule.line) == lines_with("segregate", lines, last)
-    and (every rule in @rules { rule.is_on_its_line(lines) })
+    and (every rule in @rules { is_on_its_line(rule, lines) })
     and @vehicles.map(entry => entry.line) == lines_with("vehicle", lines, last)
     and every entry in @vehicles { entry.is_on_its_line(lines) }
 }
@@ -59,11 +59,11 @@ spec fn are_declared(items: [Declaration], keyword: [u8], lines: [List<u8>], las
   }
 }
 
-spec fn Rule.is_on_its_line(self, lines: [List<u8>]) -> Bool {
-  words_on(lines, @line) is some(words)
+spec fn is_on_its_line(rule: Rule, lines: [List<u8>]) -> Bool {
+  words_on(lines, rule.line) is some(words)
     and words.size == 3
-    and words[1] == @first
-    and words[2] == @second
+    and words[1] == rule.first
+    and words[2] == rule.second
 }
 
 spec fn Entry.is_on_its_line(self, lines: [List<u8>]) -> Bool {

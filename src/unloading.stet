@@ -1,6 +1,7 @@
 // Judges a loading plan by every rule, and puts a safe one's vehicles in unloading order.
 import ./deck { Collision, Deck, Vehicle, is_ahead, none_collide }
-import ./segregation { Clash, Table, are_alongside, are_nose_to_tail }
+import ./rulebook { Table }
+import ./segregation { Clash, are_alongside, are_nose_to_tail, forbids }
 import ./trapping { Trap, traps }
 
 pub type Fault = collision(Collision) | trap(Trap) | nose_to_tail(Clash) | alongside(Clash)
@@ -19,7 +20,7 @@ spec fn none_trapped(vehicles: [Vehicle]) -> Bool {
 spec fn is_segregated(aboard: [Vehicle], rules: Table) -> Bool {
   every a in aboard {
     every b in aboard {
-      if are_nose_to_tail(a, b, aboard) or are_alongside(a, b) { not rules.forbids(a, b) }
+      if are_nose_to_tail(a, b, aboard) or are_alongside(a, b) { not forbids(rules, a, b) }
     }
   }
 }

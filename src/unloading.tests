@@ -1,6 +1,9 @@
+import ./rulebook { Rule }
 import ./samples { vehicle }
 
-fn fuel_and_hay() -> Table { Table { rules: Map.of_pairs([(("fuel", "hay"), 1)]) } }
+fn fuel_and_hay() -> Table {
+  Table { rules: [Rule { first: "fuel", second: "hay", line: 1 }] }
+}
 
 fn faults_of(vehicles: [Vehicle]) -> List<Fault> {
   _ = sequence(vehicles, fuel_and_hay()) catch e { return e.faults }
