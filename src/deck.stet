@@ -8,8 +8,8 @@ pub data Vehicle {
   lane: Size,     // Lanes are numbered across the deck, so n adjoins n + 1.
   front: Metres,  // Both ends are measured from the exit, so the front is the nearer.
   rear: Metres,
-  port: Size,  // Ports are numbered in calling order.
-  group: Text,
+  port: Size,        // Ports are numbered in calling order.
+  load: List<Text>,  // Its cargo groups, as they were written.
 } where front < rear
 
 pub spec fn is_ahead(a: Vehicle, b: Vehicle) -> Bool { a.lane == b.lane and a.front < b.front }

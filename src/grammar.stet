@@ -33,13 +33,19 @@ pub spec fn is_statement(words: [List<u8>]) -> Bool {
 }
 
 pub spec fn is_vehicle_form(words: [List<u8>]) -> Bool {
-  words.size == 12
+  words.size >= 12
     and words[0] == "vehicle"
     and words[2] == "lane"
     and words[4] == "at"
     and words[6] == "length"
     and words[8] == "to"
     and words[10] == "cargo"
+    and is_load(words[11..])
+}
+
+// Any word can name a group, even a +, so only its place makes it a separator.
+pub spec fn is_load(words: [List<u8>]) -> Bool {
+  words.size % 2 == 1 and every at, word in words { at % 2 == 0 or word == "+" }
 }
 
 pub spec fn is_extent(position: [u8], length: [u8]) -> Bool {

@@ -21,12 +21,16 @@ spec fn declares(declarations: [Declaration], name: Text) -> Bool {
   any declaration in declarations { declaration.name == name }
 }
 
+spec fn declares_all(declarations: [Declaration], load: [Text]) -> Bool {
+  every group in load { declares(declarations, group) }
+}
+
 spec fn is_declared_at(declarations: [Declaration], at: Int, name: Text) -> Bool {
   0 <= at < declarations.size and declarations[at].name == name
 }
 
 pub spec fn all_groups_declared(draft: Draft) -> Bool {
-  draft.vehicles.all(entry => declares(draft.groups, entry.group))
+  draft.vehicles.all(entry => declares_all(draft.groups, entry.load))
     and draft.rules.all(
       rule => declares(draft.groups, rule.first) and declares(draft.groups, rule.second)
     )
@@ -40,7 +44,7 @@ spec fn uses_undeclared(draft: Draft, line: Int) -> Bool {
 }
 
 spec fn uses_undeclared_group(draft: Draft, line: Int) -> Bool {
-  draft.vehicles.any(entry => entry.line == line and not declares(draft.groups, entry.group))
+  draft.vehicles.any(entry => entry.line == line and not declares_all(draft.groups, entry.load))
     or draft.rules.any(
       rule => rule.line == line
         and not (declares(draft.groups, rule.first) and declares(draft.groups, rule.second))
@@ -60,6 +64,16 @@ spec fn is_repeat(declarations: [Declaration], at: Int) -> Bool {
   }
 }
 
+spec fn repeats_a_group(draft: Draft, line: Int) -> Bool {
+  any entry in draft.vehicles { entry.line == line and has_repeat(entry.load) }
+}
+
+spec fn has_repeat(load: [Text]) -> Bool {
+  any j in 0..load.size {
+    any i in 0..j { load[i] == load[j] }
+  }
+}
+
 // What's missing from the whole manifest is on no line.
 spec fn is_badly_declared(draft: Draft, place: Int?) -> Bool {
   line = place else return draft.ports.is_empty() or draft.lanes.is_empty()
@@ -73,7 +87,8 @@ spec fn is_badly_declared(draft: Draft, place: Int?) -> Bool {
 }
 
 pub spec fn has_bad_name(draft: Draft, place: Int?) -> Bool {
-  is_badly_declared(draft, place) or (place is some(line) and uses_undeclared(draft, line))
+  is_badly_declared(draft, place)
+    or (place is some(line) and (uses_undeclared(draft, line) or repeats_a_group(draft, line)))
 }
 
 pub spec fn has_good_names(draft: Draft) -> Bool {
@@ -102,7 +117,7 @@ spec fn are_distinct(declarations: [Declaration]) -> Bool {
 spec fn stands_for(vehicle: Vehicle, entry: Entry, draft: Draft) -> Bool {
   vehicle.name == entry.name
     and vehicle.line == entry.line
-    and vehicle.group == entry.group
+    and vehicle.load == entry.load
     and vehicle.front == entry.front
     and vehicle.rear == entry.rear
     and is_declared_at(draft.lanes, vehicle.lane, entry.lane)
@@ -134,6 +149,7 @@ pub fn resolve(draft: Draft) -> Manifest fails Rejected {
     + undeclared("port", ports, draft.vehicles.map(entry => (entry.port, entry.line)))
     + undeclared("lane", lanes, draft.vehicles.map(entry => (entry.lane, entry.line)))
     + undeclared_groups(draft)
+    + draft.vehicles.flat_map(entry => repeats_in_load(entry))
   if not problems.is_empty() { fail Rejected.in_line_order(problems) }
 
   vehicles = draft.vehicles.map(entry => Vehicle {
@@ -143,7 +159,7 @@ pub fn resolve(draft: Draft) -> Manifest fails Rejected {
     front: entry.front,
     rear: entry.rear,
     port: ports.get(entry.port) else panic("every port was found above"),
-    group: entry.group,
+    load: entry.load,
   })
 
   Manifest { ports: draft.ports, lanes: draft.lanes, rules: Table { rules: draft.rules }, vehicles }
@@ -167,9 +183,31 @@ fn undeclared_groups(draft: Draft) -> List<Problem> {
 
   groups = index_by_name(draft.groups)
   with_two_groups = draft.rules.filter(rule => rule.second != rule.first)
-  undeclared("cargo group", groups, draft.vehicles.map(entry => (entry.group, entry.line)))
+  carried = draft.vehicles.flat_map(entry => distinct(entry.load).map(group => (group, entry.line)))
+  undeclared("cargo group", groups, carried)
     + undeclared("cargo group", groups, draft.rules.map(rule => (rule.first, rule.line)))
     + undeclared("cargo group", groups, with_two_groups.map(rule => (rule.second, rule.line)))
+}
+
+fn distinct(load: [Text]) -> List<Text> {
+  claim every group: Text { result.has(group) == load.has(group) }
+
+  Set.of(load).keys()
+}
+
+fn repeats_in_load(entry: Entry) -> List<Problem> {
+  claim result.is_empty() == not has_repeat(entry.load)
+  claim every problem in result { problem.line == entry.line }
+
+  var seen = Set<Text>(), problems = List<Problem>(), reported = Set<Text>()
+  for group in entry.load {
+    if not seen.add(group) and reported.add(group) {
+      message = "the cargo group \"{group}\" is written more than once in this load"
+      problems.push(Problem { line: entry.line, message })
+    }
+  }
+
+  problems
 }
 
 fn undeclared(kind: Str, index: Map<Text, Size>, mentions: [(Text, Int)]) -> List<Problem> {

@@ -25,6 +25,18 @@ test "a vehicle's port, lane and cargo group have to be declared, with the same 
   ]
 }
 
+test "each group of a load has to be declared, and written once" {
+  vehicle = "{header}vehicle V lane A at 0 length 5 to Coll cargo"
+  expect errors("{vehicle} gas + hay + oil")
+    == [`6: the cargo group "gas" is never declared`, `6: the cargo group "oil" is never declared`]
+  expect errors("{vehicle} hay + hay + hay")
+    == [`6: the cargo group "hay" is written more than once in this load`]
+  expect errors("{vehicle} gas + hay + gas") == [
+    `6: the cargo group "gas" is never declared`,
+    `6: the cargo group "gas" is written more than once in this load`,
+  ]
+}
+
 test "a rule doesn't declare its groups" {
   expect errors("{header}segregate hay feul\nsegregate gas hay")
     == [`6: the cargo group "feul" is never declared`, `7: the cargo group "gas" is never declared`]

@@ -6,9 +6,19 @@ import ./review
 // These look like keywords, comments, numbers or each other, or they need quotes.
 const names: List<Text> = ["port", "lane", "cargo", "segregate", "#", "#2", "a # b", "4.5", "1."]
   + ["Tiree", "Tire", "Castle Bay", "Tórshavn", "Torshavn", "干草", "it's", `a\b`, `{n}`]
+  + ["+", "a+b", "a + b", "width", "along"]
 
 // Distances are in millimetres.
-data Parked { name: Text = "", line: Int = 0, lane: Int, at: Int, end: Int, port: Int, group: Int }
+data Parked {
+  name: Text = "",
+  line: Int = 0,
+  lane: Int,
+  at: Int,
+  end: Int,
+  port: Int,
+  load: List<Int>,
+}
+
 data Apart { line: Int = 0, first: Int, second: Int }
 
 data Plan {
@@ -29,6 +39,12 @@ fn random_distance(edit rng: random.Rng, low: Int, high: Int) -> Int {
     else => 0
   }
 }
+
+fn random_load(edit rng: random.Rng) -> List<Int> {
+  rng.sample([0, 1, 2, 3], if rng.below(6) == 0 { rng.between(2, 3) } else { 1 })
+}
+
+fn Plan.cargo(self, v: Parked) -> Text { v.load.map(group => @groups[group]).join(" + ") }
 
 fn random_plan(edit rng: random.Rng) -> Plan {
   var plan = Plan {
@@ -51,7 +67,7 @@ fn random_plan(edit rng: random.Rng) -> Plan {
       if rng.below(40) == 0 { at = max(at - 1, 0) }
       port = if rng.below(8) == 0 { rng.below(3) } else { min(port + rng.below(2), 2) }
       end = at + random_distance(edit rng, 1, 4)
-      plan.vehicles.push(Parked { lane, at, end, port, group: rng.below(4) })
+      plan.vehicles.push(Parked { lane, at, end, port, load: random_load(edit rng) })
       at = end
     }
   }
@@ -89,7 +105,8 @@ fn Plan.write_statements(edit self, edit rng: random.Rng) {
         v = @vehicles[turn]
         ["vehicle", v.name, "lane", @lanes[v.lane], "at", spelled(v.at, edit rng)]
           + ["length", spelled(v.end - v.at, edit rng), "to", @ports[v.port]]
-          + ["cargo", @groups[v.group]]
+          + ["cargo", @groups[v.load[0]]]
+          + v.load[1..].flat_map(group => ["+", @groups[group]])
       }
     }
 
@@ -104,12 +121,17 @@ fn Plan.write_statements(edit self, edit rng: random.Rng) {
 fn mentions(words: [Text]) -> List<(Int, Text)> {
   match words {
     ["segregate", ..] => [(1, "group"), (2, "group")]
-    ["vehicle", ..] => [(3, "lane"), (9, "port"), (11, "group")]
+    ["vehicle", ..] => {
+      var found: List<(Int, Text)> = [(3, "lane"), (9, "port")]
+      for at in 11..words.size by 2 { found.push((at, "group")) }
+      found
+    }
     else => []
   }
 }
 
-fn misspell(edit words: [Text], edit rng: random.Rng) {
+fn misspell(edit words: List<Text>, edit rng: random.Rng) {
+  while words.first() == "vehicle" and rng.below(12) == 0 { words += ["+", words[11]] }
   for (at, _) in mentions(words) {
     if rng.below(10) == 0 {
       words[at] = pick([words[at].upper_ascii(), "{words[at]} ", "{words[at]}s", "Mull"], edit rng)
@@ -170,6 +192,12 @@ fn Plan.check_names(self, edit errors: Errors) {
     for (at, keyword) in mentions(words) {
       if not @statements.has([keyword, words[at]]) {
         errors.push_unique((index + 1, "the {noun(keyword)} \"{words[at]}\" is never declared"))
+      }
+
+      if at >= 11
+          and mentions(words).any(((other, _)) => other > at and words[other] == words[at]) {
+        message = "the cargo group \"{words[at]}\" is written more than once in this load"
+        errors.push_unique((index + 1, message))
       }
     }
 
@@ -233,7 +261,7 @@ fn Plan.sail(self, edit errors: Errors) -> List<Text> {
       while queue.size > 0 and queue[0].port <= port {
         v = queue.remove(0)
         place = "lane {@lanes[v.lane]} {metres(v.at)} m"
-        rows.push("{rows.size + 1}. {v.name} {place} {@groups[v.group]}")
+        rows.push("{rows.size + 1}. {v.name} {place} {@cargo(v)}")
         if v.port == port {
           last_to_drive = v
         } else {
@@ -252,12 +280,15 @@ fn Plan.sail(self, edit errors: Errors) -> List<Text> {
   log
 }
 
+fn Apart.is_about(self, v: Parked, other: Parked) -> Bool {
+  v.load.any(a => other.load.any(b => [a, b].sorted() == [@first, @second].sorted()))
+}
+
 fn Plan.check_pair(self, v: Parked, relation: Str, other: Parked, edit errors: Errors) {
-  broken =
-    @rules.filter(rule => [rule.first, rule.second].sorted() == [v.group, other.group].sorted())
+  broken = @rules.filter(rule => rule.is_about(v, other))
   if broken.min_by(rule => rule.line) is some(rule) {
-    neighbor = "{other.name} ({@groups[other.group]}, line {other.line})"
-    subject = "{v.name} ({@groups[v.group]})"
+    neighbor = "{other.name} ({@cargo(other)}, line {other.line})"
+    subject = "{v.name} ({@cargo(v)})"
     errors.push_unique(
       (v.line, "{subject} is {relation} {neighbor}, which line {rule.line} forbids")
     )
@@ -321,6 +352,7 @@ test "the random plans reach every kind of verdict" {
 
   for kind in [
     "vehicles", "never declared", "already declared", "overlaps", "trapped", "nose", "alongside",
+    "more than once",
   ] {
     expect verdicts.count(verdict => verdict.contains(kind)) >= 20
   }

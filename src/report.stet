@@ -44,7 +44,7 @@ spec fn is_row(row: [Text], number: Int, vehicle: Vehicle, manifest: Manifest) -
     and vehicle.lane < manifest.lanes.size
     and row[2] == "lane " + manifest.lanes[vehicle.lane].name
     and row[3] == distance(vehicle.front)
-    and row[4] == vehicle.group
+    and row[4] == vehicle.load.join(" + ")
 }
 
 // Every port gets a heading, even if nothing leaves there.
@@ -67,7 +67,7 @@ fn section_text(manifest: Manifest, port: Text, leaving: [Vehicle]) -> Text {
   var rows = List<List<Text>>()
   for turn, vehicle in leaving {
     lane = "lane {manifest.lanes[vehicle.lane].name}"
-    rows.push(["  {turn + 1}.", vehicle.name, lane, distance(vehicle.front), vehicle.group])
+    rows.push(["  {turn + 1}.", vehicle.name, lane, distance(vehicle.front), load_text(vehicle)])
   }
 
   listing = unicode.format_table(rows, columns)
@@ -168,13 +168,15 @@ pub fn describe(manifest: Manifest, fault: Fault) -> Problem {
 fn describe_clash(clash: Clash, relation: Str) -> Problem {
   claim cites_clash(result, clash)
 
-  vehicle = "{clash.second.name} ({clash.second.group})"
-  neighbor = "{clash.first.name} ({clash.first.group}, line {clash.first.line})"
+  vehicle = "{clash.second.name} ({load_text(clash.second)})"
+  neighbor = "{clash.first.name} ({load_text(clash.first)}, line {clash.first.line})"
   Problem {
     line: clash.second.line,
     message: "{vehicle} is {relation} {neighbor}, which line {clash.rule_line} forbids",
   }
 }
+
+fn load_text(vehicle: Vehicle) -> Text { vehicle.load.join(" + ") }
 
 fn extent(vehicle: Vehicle) -> Text { "{distance(vehicle.front)} to {distance(vehicle.rear)}" }
 

@@ -118,3 +118,37 @@ test "the sequence never lists a vehicle whose name can't be seen" {
   expect verdict(["vehicle \u{200b} lane A at 0 length 4 to Coll cargo cars"])
     == "10: a word has only invisible characters, such as U+200B"
 }
+
+fn errors(input: Str) -> List<Text> {
+  _ = review(input) catch e {
+    return e.problems.map(problem => "{problem.line else 0}: {problem.message}")
+  }
+
+  []
+}
+
+test "any group of one load counts against any of the other" {
+  expect errors("""
+    port Coll
+    lane A
+    lane B
+    group food
+    group paint
+    group hay
+    group fuel
+    segregate hay fuel
+    vehicle Farm lane A at 0 length 10 to Coll cargo food + hay
+    vehicle Lorry lane B at 9.999 length 12 to Coll cargo paint + fuel
+    """)
+    == ["10: Lorry (paint + fuel) is alongside Farm (food + hay, line 9), which line 8 forbids"]
+}
+
+test "a load's second group has to be declared too" {
+  expect errors("""
+    port Coll
+    lane A
+    group paint
+    vehicle Lorry lane A at 0 length 12 to Coll cargo paint + bleach
+    """)
+    == [`4: the cargo group "bleach" is never declared`]
+}

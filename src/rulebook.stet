@@ -4,8 +4,13 @@ pub data Rule { first: Text, second: Text, line: Int }
 
 pub data Table { rules: List<Rule> }
 
-pub spec fn Rule.names(self, a: Text, b: Text) -> Bool {
+spec fn Rule.names(self, a: Text, b: Text) -> Bool {
   (@first == a and @second == b) or (@first == b and @second == a)
+}
+
+// True if the rule names a group of one load and a group of the other.
+pub spec fn Rule.covers(self, a: [Text], b: [Text]) -> Bool {
+  (a.has(@first) and b.has(@second)) or (a.has(@second) and b.has(@first))
 }
 
 // Maps a group, and then another, to the earliest line that names them together.
@@ -55,4 +60,15 @@ fn Lookup.add(edit self, a: Text, b: Text, line: Int) {
   partners[b] = min(partners.get(b) else line, line)
 }
 
-pub fn Lookup.earliest(self, a: Text, b: Text) -> Int? { (try @lines.get(a)).get(b) }
+// Returns the line of the earliest rule that covers the two loads.
+pub fn Lookup.earliest(self, a: [Text], b: [Text]) -> Int? {
+  var earliest: Int? = none
+  for group in a {
+    partners = @lines.get(group) else continue
+    for other in b {
+      if partners.get(other) is some(line) { earliest = min(earliest else line, line) }
+    }
+  }
+
+  earliest
+}

@@ -3,7 +3,7 @@ import ./deck { Deck, Vehicle, are_level, is_ahead }
 import ./rulebook { Lookup, Table }
 
 pub spec fn forbids(segregation: Table, a: Vehicle, b: Vehicle) -> Bool {
-  any rule in segregation.rules { rule.names(a.group, b.group) }
+  any rule in segregation.rules { rule.covers(a.load, b.load) }
 }
 
 // However wide the gap is, only another vehicle separates two in the same lane.
@@ -22,10 +22,10 @@ pub spec fn Clash.is_among(self, vehicles: [Vehicle], segregation: Table) -> Boo
   vehicles.has(@first)
     and vehicles.has(@second)
     and (any rule in segregation.rules {
-      rule.line == @rule_line and rule.names(@first.group, @second.group)
+      rule.line == @rule_line and rule.covers(@first.load, @second.load)
     })
     and every rule in segregation.rules {
-      if rule.names(@first.group, @second.group) { @rule_line <= rule.line }
+      if rule.covers(@first.load, @second.load) { @rule_line <= rule.line }
     }
 }
 
@@ -53,7 +53,7 @@ pub fn find_nose_to_tail(deck: Deck, segregation: Table) -> List<Clash> {
   for at in 1..vehicles.size {
     first = vehicles[at - 1]
     second = vehicles[at]
-    if first.lane == second.lane and lookup.earliest(first.group, second.group) is some(rule_line) {
+    if first.lane == second.lane and lookup.earliest(first.load, second.load) is some(rule_line) {
       found.push(Clash { first, second, rule_line })
     }
   }
@@ -81,7 +81,7 @@ pub fn find_alongside(deck: Deck, segregation: Table) -> List<Clash> {
         if forbids(segregation, first, b) { has_pair(found, first, b) }
       }
 
-      if lookup.earliest(first.group, second.group) is some(rule_line) {
+      if lookup.earliest(first.load, second.load) is some(rule_line) {
         found.push(Clash { first, second, rule_line })
       }
     }

@@ -1,8 +1,8 @@
 // Reads a manifest's lines into a Draft, whose names haven't been looked up yet.
 import ./deck { Metres }
 import ./grammar {
-  is_extent, is_statement, is_vehicle_form, lines_of, lines_with, millimetres, unreadable_lines,
-  words_on,
+  is_extent, is_load, is_statement, is_vehicle_form, lines_of, lines_with, millimetres,
+  unreadable_lines, words_on,
 }
 import ./problems { Problem, Rejected }
 import ./rulebook { Rule }
@@ -17,7 +17,7 @@ pub data Entry {
   front: Metres,
   rear: Metres,
   port: Text,
-  group: Text,
+  load: List<Text>,
 } where front < rear
 
 // Each list is in the order of the manifest's lines.
@@ -29,12 +29,12 @@ pub data Draft {
   vehicles: List<Entry> = [],
 }
 
-table Keyword | form: Str {
-  port        | "port NAME"
-  lane        | "lane NAME"
-  group       | "group NAME"
-  segregate   | "segregate GROUP GROUP"
-  vehicle     | "vehicle NAME lane LANE at METRES length METRES to PORT cargo GROUP"
+table Keyword | form: Str               | extra: Str? {
+  port        | "port NAME"             | none
+  lane        | "lane NAME"             | none
+  group       | "group NAME"            | none
+  segregate   | "segregate GROUP GROUP" | none
+  vehicle     | "vehicle NAME lane LANE at METRES length METRES to PORT cargo GROUP" | "+ GROUP"
 }
 
 // True if the draft has one item for each statement, in order, which says what its line says.
@@ -74,7 +74,8 @@ spec fn Entry.is_on_its_line(self, lines: [List<u8>]) -> Bool {
     and millimetres(words[5]) == @front.units
     and millimetres(words[7]) == @rear.units - @front.units
     and words[9] == @port
-    and words[11] == @group
+    and words.size == 10 + 2 * @load.size
+    and every at, group in @load { words[11 + 2 * at] == group }
 }
 
 pub fn parse(input: [u8]) -> Draft fails Rejected {
@@ -124,22 +125,10 @@ fn Draft.add(edit self, statement: [Text], line: Int) fails Unreadable {
     ["lane", name] => @lanes.push(Declaration { name, line })
     ["group", name] => @groups.push(Declaration { name, line })
     ["segregate", first, second] => @rules.push(Rule { first, second, line })
-    [
-      "vehicle",
-      name,
-      "lane",
-      lane,
-      "at",
-      position,
-      "length",
-      length,
-      "to",
-      port,
-      "cargo",
-      group,
-    ] => {
+    ["vehicle", name, "lane", lane, "at", position, "length", length, "to", port, "cargo", ..] => {
+      load = read_load(statement[11..]) else fail Unreadable { message: expected_form("vehicle") }
       (front, rear) = read_extent(position, length)
-      @vehicles.push(Entry { name, line, lane, front, rear, port, group })
+      @vehicles.push(Entry { name, line, lane, front, rear, port, load })
     }
     [keyword, ..] => fail Unreadable { message: expected_form(keyword) }
   }
@@ -148,7 +137,23 @@ fn Draft.add(edit self, statement: [Text], line: Int) fails Unreadable {
 fn expected_form(word: Str) -> Text {
   keyword = Keyword.from_name(word)
     else return "expected port, lane, group, segregate or vehicle, but found \"{word}\""
-  "expected `{keyword.form}`, with quotes around any name that has spaces"
+  form = "expected `{keyword.form}`, with quotes around any name that has spaces"
+  if keyword.extra is some(extra) { "{form}, and `{extra}` may follow" } else { form }
+}
+
+fn read_load(cargo: [Text]) -> List<Text>? {
+  claim (result is not none) == is_load(cargo.map(word => word.bytes))
+  claim if result is some(load) {
+    cargo.size == 2 * load.size - 1 and every at, group in load { cargo[2 * at] == group }
+  }
+
+  if cargo.size % 2 == 0 { return none }
+  var load = List<Text>()
+  for at, word in cargo {
+    if at % 2 == 0 { load.push(word) } else if word != "+" { return none }
+  }
+
+  load
 }
 
 // Returns how far a vehicle's front and rear are from the exit.

@@ -20,7 +20,15 @@ test "each kind of line is read, with its line number" {
     groups: [Declaration { name: "hay", line: 4 }],
     rules: [Rule { first: "hay", second: "fuel", line: 5 }],
     vehicles: [
-      Entry { name: "V", line: 6, lane: "A", front: 1.25, rear: 17.75, port: "Coll", group: "hay" },
+      Entry {
+        name: "V",
+        line: 6,
+        lane: "A",
+        front: 1.25,
+        rear: 17.75,
+        port: "Coll",
+        load: ["hay"],
+      },
     ],
   }
 }
@@ -44,8 +52,26 @@ test "a vehicle needs each of its parts, and nothing more" {
     "vehicle V lane A at 0 length 5 to Coll",
     "vehicle V lane A length 5 at 0 to Coll cargo hay",
     "vehicle V lane A at 0 length 5 to Coll cargo hay fuel",
+    "vehicle V lane A at 0 length 5 to Coll cargo",
+    "vehicle V lane A at 0 length 5 to Coll cargo hay +",
+    "vehicle V lane A at 0 length 5 to Coll cargo + hay",
+    "vehicle V lane A at 0 length 5 to Coll cargo hay +fuel",
+    "vehicle V lane A at 0 length 5 to Coll cargo hay + + fuel",
+    "vehicle V lane A at 0 length 5 to Coll cargo hay + fuel and gas",
   )
   expect errors(input) is [only] and only.starts_with("1: expected `vehicle NAME lane LANE at")
+}
+
+fn load_of(cargo: Str) -> List<Text> {
+  parse("vehicle V lane A at 0 length 5 to Coll cargo {cargo}").vehicles[0].load
+}
+
+test "a load's groups are read in order, and only a + between two of them separates" {
+  expect load_of("paint + hay + fuel") == ["paint", "hay", "fuel"]
+  expect load_of("paint+hay") == ["paint+hay"]
+  expect load_of(`"paint + hay"`) == ["paint + hay"]
+  expect load_of("+") == ["+"]
+  expect load_of("+ + hay") == ["+", "hay"]
 }
 
 test "a distance is never rounded or guessed" {
