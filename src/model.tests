@@ -310,6 +310,16 @@ fn Plan.check_neighbors(self, edit errors: Errors) {
   }
 }
 
+fn Plan.check_loads(self, edit errors: Errors) {
+  for v in @vehicles {
+    broken = @rules.filter(rule => v.load.count(group => [rule.first, rule.second].has(group)) == 2)
+    if broken.min_by(rule => rule.line) is some(rule) {
+      message = "{v.name} ({@cargo(v)}) carries groups that line {rule.line} segregates"
+      errors.push((v.line, message))
+    }
+  }
+}
+
 fn shown(errors: Errors) -> List<Text> {
   errors.sorted().map(((line, message)) => "{line}: {message}")
 }
@@ -321,6 +331,7 @@ fn expected_verdict(plan: Plan) -> List<Text> {
   plan.check_overlaps(edit errors)
   if not errors.is_empty() { return shown(errors) }
   log = plan.sail(edit errors)
+  plan.check_loads(edit errors)
   plan.check_neighbors(edit errors)
   if errors.is_empty() { log } else { shown(errors) }
 }
@@ -352,7 +363,7 @@ test "the random plans reach every kind of verdict" {
 
   for kind in [
     "vehicles", "never declared", "already declared", "overlaps", "trapped", "nose", "alongside",
-    "more than once",
+    "more than once", "carries",
   ] {
     expect verdicts.count(verdict => verdict.contains(kind)) >= 20
   }

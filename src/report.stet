@@ -111,7 +111,7 @@ fn leaving_at(sequence: [Vehicle], port: Int) -> [Vehicle] {
   sequence[start..end]
 }
 
-// A fault takes two vehicles, so its problem is put on one's line and names the other's.
+// If a fault takes two vehicles, its problem is put on one's line and names the other's.
 pub spec fn points_to(problem: Problem, fault: Fault, manifest: Manifest) -> Bool {
   match fault {
     :collision(pair) => pair.behind.lane < manifest.lanes.size
@@ -122,6 +122,9 @@ pub spec fn points_to(problem: Problem, fault: Fault, manifest: Manifest) -> Boo
         " in lane " + manifest.lanes[pair.behind.lane].name,
       )
     :trap(trap) => cites(problem, trap.vehicle, trap.blocker, "")
+    :load(bad) => problem.line == bad.vehicle.line
+      and problem.message.bytes.starts_with(bad.vehicle.name + " (")
+      and problem.message.bytes.ends_with(" line " + signed_decimal(bad.rule_line) + " segregates")
     :nose_to_tail(clash) | :alongside(clash) => cites_clash(problem, clash)
   }
 }
@@ -158,6 +161,13 @@ pub fn describe(manifest: Manifest, fault: Fault) -> Problem {
       Problem {
         line: trap.vehicle.line,
         message: "{trap.vehicle.name} (for {port}) is trapped behind {blocker}",
+      }
+    }
+    :load(bad) => {
+      vehicle = "{bad.vehicle.name} ({load_text(bad.vehicle)})"
+      Problem {
+        line: bad.vehicle.line,
+        message: "{vehicle} carries groups that line {bad.rule_line} segregates",
       }
     }
     :nose_to_tail(clash) => describe_clash(clash, "nose to tail with")

@@ -1,19 +1,35 @@
 // Judges a loading plan by every rule, and puts a safe one's vehicles in unloading order.
 import ./deck { Collision, Deck, Vehicle, is_ahead, none_collide }
+import ./loads { BadLoad, carries_both }
 import ./rulebook { Table }
 import ./segregation { Clash, are_alongside, are_nose_to_tail, forbids }
 import ./trapping { Trap, traps }
 
-pub type Fault = collision(Collision) | trap(Trap) | nose_to_tail(Clash) | alongside(Clash)
+pub type Fault =
+  | collision(Collision)
+  | trap(Trap)
+  | load(BadLoad)
+  | nose_to_tail(Clash)
+  | alongside(Clash)
+
 pub data Unsafe { faults: List<Fault> }
 
 pub spec fn is_safe(vehicles: [Vehicle], rules: Table) -> Bool {
-  none_collide(vehicles) and none_trapped(vehicles) and is_segregated(vehicles, rules)
+  none_collide(vehicles)
+    and none_trapped(vehicles)
+    and are_loads_allowed(vehicles, rules)
+    and is_segregated(vehicles, rules)
 }
 
 spec fn none_trapped(vehicles: [Vehicle]) -> Bool {
   every a in vehicles {
     every b in vehicles { not traps(a, b) }
+  }
+}
+
+spec fn are_loads_allowed(vehicles: [Vehicle], rules: Table) -> Bool {
+  every vehicle in vehicles {
+    every rule in rules.rules { not carries_both(vehicle, rule) }
   }
 }
 
@@ -29,6 +45,7 @@ pub spec fn is_real(fault: Fault, vehicles: [Vehicle], rules: Table) -> Bool {
   match fault {
     :collision(pair) => pair.is_among(vehicles)
     :trap(trap) => trap.is_among(vehicles)
+    :load(bad) => bad.is_among(vehicles, rules.rules)
     :nose_to_tail(clash) =>
       clash.is_among(vehicles, rules) and are_nose_to_tail(clash.first, clash.second, vehicles)
     :alongside(clash) =>
@@ -64,10 +81,14 @@ pub fn sequence(vehicles: [Vehicle], rules: Table) -> List<Vehicle> fails Unsafe
 }
 
 fn find_faults(deck: Deck, rules: Table) -> List<Fault> {
-  claim result.is_empty() == (none_trapped(deck.vehicles) and is_segregated(deck.vehicles, rules))
+  claim result.is_empty()
+    == (none_trapped(deck.vehicles)
+      and are_loads_allowed(deck.vehicles, rules)
+      and is_segregated(deck.vehicles, rules))
   claim every fault in result { is_real(fault, deck.vehicles, rules) }
 
   trapping.find_traps(deck).map(trap => Fault.trap(trap))
+    + loads.find_bad_loads(deck.vehicles, rules.rules).map(bad => Fault.load(bad))
     + segregation.find_nose_to_tail(deck, rules).map(clash => Fault.nose_to_tail(clash))
     + segregation.find_alongside(deck, rules).map(clash => Fault.alongside(clash))
 }
