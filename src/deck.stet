@@ -1,6 +1,7 @@
 // Where the vehicles stand. A Deck is a plan that's physically possible, though maybe not safe.
 
 pub type Metres = Decimal(3)
+pub type Length = Metres where it > 0
 
 pub data Vehicle {
   name: Text,

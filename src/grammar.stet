@@ -28,6 +28,7 @@ pub spec fn unreadable_lines(lines: [List<u8>], last: Int) -> List<Int> {
 pub spec fn is_statement(words: [List<u8>]) -> Bool {
   words.size == 0
     or (words.size == 2 and (words[0] == "port" or words[0] == "lane" or words[0] == "group"))
+    or (words.size == 4 and words[0] == "lane" and words[2] == "width" and is_length(words[3]))
     or (words.size == 3 and words[0] == "segregate")
     or (is_vehicle_form(words) and is_extent(words[5], words[7]))
 }
@@ -46,6 +47,10 @@ pub spec fn is_vehicle_form(words: [List<u8>]) -> Bool {
 // Any word can name a group, even a +, so only its place makes it a separator.
 pub spec fn is_load(words: [List<u8>]) -> Bool {
   words.size % 2 == 1 and every at, word in words { at % 2 == 0 or word == "+" }
+}
+
+pub spec fn is_length(word: [u8]) -> Bool {
+  millimetres(word) is some(size) and 0 < size <= Int.max_value()
 }
 
 pub spec fn is_extent(position: [u8], length: [u8]) -> Bool {

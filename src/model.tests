@@ -24,6 +24,7 @@ data Apart { line: Int = 0, first: Int, second: Int }
 data Plan {
   ports: List<Text>,
   lanes: List<Text>,
+  widths: List<Int?> = [],
   groups: List<Text>,
   vehicles: List<Parked> = [],
   rules: List<Apart> = [],
@@ -51,6 +52,10 @@ fn random_plan(edit rng: random.Rng) -> Plan {
     ports: rng.sample(names, 3),
     lanes: rng.sample(names, 3),
     groups: rng.sample(names, 4),
+  }
+
+  for _ in plan.lanes {
+    plan.widths.push(if rng.below(20) == 0 { none } else { random_distance(edit rng, 1, 2) })
   }
 
   for _ in 0..rng.below(4) {
@@ -94,7 +99,11 @@ fn Plan.write_statements(edit self, edit rng: random.Rng) {
     var words: List<Text> = match kind {
       :blank => []
       :port => ["port", @ports[turn]]
-      :lane => ["lane", @lanes[turn]]
+      :lane => if @widths[turn] is some(width) {
+        ["lane", @lanes[turn], "width", spelled(width, edit rng)]
+      } else {
+        ["lane", @lanes[turn]]
+      }
       :group => ["group", @groups[turn]]
       :rule => {
         @rules[turn].line = line
@@ -190,7 +199,7 @@ type Errors = List<(Int, Text)>
 fn Plan.check_names(self, edit errors: Errors) {
   for index, words in @statements {
     for (at, keyword) in mentions(words) {
-      if not @statements.has([keyword, words[at]]) {
+      if not @statements.any(other => other.starts_with([keyword, words[at]])) {
         errors.push_unique((index + 1, "the {noun(keyword)} \"{words[at]}\" is never declared"))
       }
 

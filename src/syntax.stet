@@ -1,14 +1,15 @@
 // Reads a manifest's lines into a Draft, whose names haven't been looked up yet.
-import ./deck { Metres }
+import ./deck { Length, Metres }
 import ./grammar {
-  is_extent, is_load, is_statement, is_vehicle_form, lines_of, lines_with, millimetres,
+  is_extent, is_length, is_load, is_statement, is_vehicle_form, lines_of, lines_with, millimetres,
   unreadable_lines, words_on,
 }
 import ./problems { Problem, Rejected }
 import ./rulebook { Rule }
 import ./words { Unreadable }
 
-pub data Declaration { name: Text, line: Int }
+// Only a lane can have a width.
+pub data Declaration { name: Text, line: Int, width: Length? = none }
 
 pub data Entry {
   name: Text,
@@ -31,7 +32,7 @@ pub data Draft {
 
 table Keyword | form: Str               | extra: Str? {
   port        | "port NAME"             | none
-  lane        | "lane NAME"             | none
+  lane        | "lane NAME"             | "width METRES"
   group       | "group NAME"            | none
   segregate   | "segregate GROUP GROUP" | none
   vehicle     | "vehicle NAME lane LANE at METRES length METRES to PORT cargo GROUP" | "+ GROUP"
@@ -55,7 +56,11 @@ spec fn Draft.has_lines_up_to(self, lines: [List<u8>], last: Int) -> Bool {
 
 spec fn are_declared(items: [Declaration], keyword: [u8], lines: [List<u8>], last: Int) -> Bool {
   items.map(item => item.line) == lines_with(keyword, lines, last) and every item in items {
-    words_on(lines, item.line) is some(words) and words.size == 2 and words[1] == item.name
+    words_on(lines, item.line) is some(words) and match item.width {
+      none => words.size == 2 and words[1] == item.name
+      some(width) =>
+        words.size == 4 and words[1] == item.name and millimetres(words[3]) == width.units
+    }
   }
 }
 
@@ -123,6 +128,8 @@ fn Draft.add(edit self, statement: [Text], line: Int) fails Unreadable {
     [] => {}
     ["port", name] => @ports.push(Declaration { name, line })
     ["lane", name] => @lanes.push(Declaration { name, line })
+    ["lane", name, "width", width] =>
+      @lanes.push(Declaration { name, line, width: read_length("width", width) })
     ["group", name] => @groups.push(Declaration { name, line })
     ["segregate", first, second] => @rules.push(Rule { first, second, line })
     ["vehicle", name, "lane", lane, "at", position, "length", length, "to", port, "cargo", ..] => {
@@ -166,14 +173,18 @@ fn read_extent(position: Str, length: Str) -> (Metres, Metres) fails Unreadable 
   }
 
   front = read_metres("position", position)
-  size = read_metres("length", length)
-  if size <= 0 {
-    fail Unreadable { message: "the length has to be more than 0" }
-  }
-
+  size = read_length("length", length)
   rear = front.checked_add(size)
     else fail Unreadable { message: "the position and the length add up to too much" }
   (front, rear)
+}
+
+fn read_length(what: Str, word: Str) -> Length fails Unreadable {
+  claim succeeds == is_length(word)
+  claim if succeeds { millimetres(word) == result.units }
+
+  Length.of(read_metres(what, word))
+    else fail Unreadable { message: "the {what} has to be more than 0" }
 }
 
 fn read_metres(what: Str, word: Str) -> Metres fails Unreadable {

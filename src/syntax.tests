@@ -62,6 +62,17 @@ test "a vehicle needs each of its parts, and nothing more" {
   expect errors(input) is [only] and only.starts_with("1: expected `vehicle NAME lane LANE at")
 }
 
+test "a lane may have a width, which is written like a length" {
+  expect parse("lane A width 2.5").lanes == [Declaration { name: "A", line: 1, width: 2.5 }]
+  expect errors("lane A width 0.000\nlane B width 3m\nlane C 3") == [
+    "1: the width has to be more than 0",
+    `2: can't read the width "3m": write metres to at most 3 decimals, as in 16.5`,
+    "3: expected `lane NAME`, with quotes around any name that has spaces, and `width METRES` may follow",
+  ]
+  expect errors(each("lane A width", "lane A width 3 4", "port A width 3", "group A width 3")).size
+    == 1
+}
+
 fn load_of(cargo: Str) -> List<Text> {
   parse("vehicle V lane A at 0 length 5 to Coll cargo {cargo}").vehicles[0].load
 }
