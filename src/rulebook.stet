@@ -1,8 +1,13 @@
 // The segregation table's rules, and a way to look them up by cargo group.
+import ./deck { Length }
 
-pub data Rule { first: Text, second: Text, line: Int }
+pub data Distances { along: Length, across: Length }
 
-pub data Table { rules: List<Rule> }
+// A plain rule has no distances.
+pub data Rule { first: Text, second: Text, line: Int, distances: Distances? = none }
+
+// The lanes' widths are only there if a rule has distances.
+pub data Table { rules: List<Rule>, lane_widths: List<Length> = [] }
 
 spec fn Rule.names(self, a: Text, b: Text) -> Bool {
   (@first == a and @second == b) or (@first == b and @second == a)
