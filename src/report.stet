@@ -1,6 +1,7 @@
 // Puts an unloading sequence, or a plan's faults, into words.
 import unicode
 import ./deck { Metres, Vehicle }
+import ./distances { Shortfall }
 import ./manifest { Manifest }
 import ./problems { Problem }
 import ./segregation { Clash }
@@ -125,12 +126,23 @@ pub spec fn points_to(problem: Problem, fault: Fault, manifest: Manifest) -> Boo
     :load(bad) => problem.line == bad.vehicle.line
       and problem.message.bytes.starts_with(bad.vehicle.name + " (")
       and problem.message.bytes.ends_with(" line " + signed_decimal(bad.rule_line) + " segregates")
-    :nose_to_tail(clash) | :alongside(clash) => cites_clash(problem, clash)
+    :clash(clash) => cites_clash(problem, clash)
   }
 }
 
 spec fn cites_clash(problem: Problem, clash: Clash) -> Bool {
-  rule = ", which line " + signed_decimal(clash.rule_line) + " forbids"
+  rule = if clash.breach is :too_close(shortfall) {
+    ", but line "
+      + signed_decimal(clash.rule_line)
+      + " needs "
+      + distance(shortfall.needed.along)
+      + " along or "
+      + distance(shortfall.needed.across)
+      + " across"
+  } else {
+    ", which line " + signed_decimal(clash.rule_line) + " forbids"
+  }
+
   cites(problem, clash.second, clash.first, rule)
 }
 
@@ -170,20 +182,27 @@ pub fn describe(manifest: Manifest, fault: Fault) -> Problem {
         message: "{vehicle} carries groups that line {bad.rule_line} segregates",
       }
     }
-    :nose_to_tail(clash) => describe_clash(clash, "nose to tail with")
-    :alongside(clash) => describe_clash(clash, "alongside")
+    :clash(clash) => describe_clash(clash)
   }
 }
 
-fn describe_clash(clash: Clash, relation: Str) -> Problem {
+fn describe_clash(clash: Clash) -> Problem {
   claim cites_clash(result, clash)
 
   vehicle = "{clash.second.name} ({load_text(clash.second)})"
   neighbor = "{clash.first.name} ({load_text(clash.first)}, line {clash.first.line})"
-  Problem {
-    line: clash.second.line,
-    message: "{vehicle} is {relation} {neighbor}, which line {clash.rule_line} forbids",
+  rule = "line {clash.rule_line}"
+  message = match clash.breach {
+    :nose_to_tail => "{vehicle} is nose to tail with {neighbor}, which {rule} forbids"
+    :alongside => "{vehicle} is alongside {neighbor}, which {rule} forbids"
+    :too_close(Shortfall { along, across, needed }) => {
+      gaps = "{distance(along)} along and {distance(across)} across"
+      needs = "{distance(needed.along)} along or {distance(needed.across)} across"
+      "{vehicle} is {gaps} from {neighbor}, but {rule} needs {needs}"
+    }
   }
+
+  Problem { line: clash.second.line, message }
 }
 
 fn load_text(vehicle: Vehicle) -> Text { vehicle.load.join(" + ") }

@@ -1,10 +1,7 @@
-// The rule that vehicles whose cargo groups are segregated may not be neighbors.
-import ./deck { Deck, Vehicle, are_level, is_ahead }
-import ./rulebook { Lookup, Table }
-
-pub spec fn forbids(segregation: Table, a: Vehicle, b: Vehicle) -> Bool {
-  any rule in segregation.rules { rule.covers(a.load, b.load) }
-}
+// The rule that two vehicles whose cargo groups are segregated have to be kept apart.
+import ./deck { Deck, Length, Metres, Vehicle, are_level, is_ahead }
+import ./distances { Shortfall, are_too_close, gap_across, gap_along, has_widths_for }
+import ./rulebook { Lookup, Rule, Table }
 
 // However wide the gap is, only another vehicle separates two in the same lane.
 pub spec fn are_nose_to_tail(a: Vehicle, b: Vehicle, aboard: [Vehicle]) -> Bool {
@@ -15,74 +12,106 @@ pub spec fn are_alongside(a: Vehicle, b: Vehicle) -> Bool {
   a.lane + 1 == b.lane and are_level(a, b)
 }
 
-// `first` is the one that's ahead, or in the earlier lane.
-pub data Clash { first: Vehicle, second: Vehicle, rule_line: Int }
-
-pub spec fn Clash.is_among(self, vehicles: [Vehicle], segregation: Table) -> Bool {
-  vehicles.has(@first)
-    and vehicles.has(@second)
-    and (any rule in segregation.rules {
-      rule.line == @rule_line and rule.covers(@first.load, @second.load)
-    })
-    and every rule in segregation.rules {
-      if rule.covers(@first.load, @second.load) { @rule_line <= rule.line }
-    }
-}
-
-pub spec fn has_pair(clashes: [Clash], a: Vehicle, b: Vehicle) -> Bool {
-  any clash in clashes { clash.first == a and clash.second == b }
-}
-
-pub fn find_nose_to_tail(deck: Deck, segregation: Table) -> List<Clash> {
-  claim every clash in result {
-    clash.is_among(deck.vehicles, segregation)
-      and are_nose_to_tail(clash.first, clash.second, deck.vehicles)
+// `a` is the one that's ahead, or in the earlier lane. `widths` are the lanes'.
+pub spec fn breaks(
+  rule: Rule,
+  a: Vehicle,
+  b: Vehicle,
+  aboard: [Vehicle],
+  widths: [Length],
+) -> Bool {
+  if rule.distances is none {
+    rule.covers(a.load, b.load) and (are_nose_to_tail(a, b, aboard) or are_alongside(a, b))
+  } else {
+    (a.lane < b.lane or is_ahead(a, b)) and are_too_close(a, b, rule, widths)
   }
+}
 
+pub type Breach = nose_to_tail | alongside | too_close(Shortfall)
+
+// `first` is the one that's ahead, or in the earlier lane.
+pub data Clash { first: Vehicle, second: Vehicle, rule_line: Int, breach: Breach }
+
+// True if the two vehicles break the rule on that line, in the way that the clash says.
+spec fn Clash.is_among(self, vehicles: [Vehicle], segregation: Table) -> Bool {
+  vehicles.has(@first) and vehicles.has(@second) and any rule in segregation.rules {
+    rule.line == @rule_line
+      and breaks(rule, @first, @second, vehicles, segregation.lane_widths)
+      and match @breach {
+        :nose_to_tail => rule.distances is none and are_nose_to_tail(@first, @second, vehicles)
+        :alongside => rule.distances is none and are_alongside(@first, @second)
+        :too_close(shortfall) => rule.distances == shortfall.needed
+          and shortfall.along.units == gap_along(@first, @second)
+          and shortfall.across.units == gap_across(@first, @second, segregation.lane_widths)
+      }
+  }
+}
+
+pub spec fn Clash.is_earliest_among(self, vehicles: [Vehicle], segregation: Table) -> Bool {
+  @is_among(vehicles, segregation) and every rule in segregation.rules {
+    if breaks(rule, @first, @second, vehicles, segregation.lane_widths) { @rule_line <= rule.line }
+  }
+}
+
+// True if the pair is listed for that line or an earlier one.
+spec fn has_pair(clashes: [Clash], a: Vehicle, b: Vehicle, line: Int) -> Bool {
+  any clash in clashes {
+    clash.first == a and clash.second == b and clash.rule_line <= line
+  }
+}
+
+// Lists each pair that breaks any rule once. Those that share a lane come first.
+pub fn find_clashes(deck: Deck, segregation: Table) -> List<Clash> {
+  proved require has_widths_for(segregation, deck.vehicles)
+  claim every clash in result { clash.is_earliest_among(deck.vehicles, segregation) }
   claim every a in deck.vehicles {
     every b in deck.vehicles {
-      if are_nose_to_tail(a, b, deck.vehicles) and forbids(segregation, a, b) {
-        has_pair(result, a, b)
+      every rule in segregation.rules {
+        if breaks(rule, a, b, deck.vehicles, segregation.lane_widths) {
+          has_pair(result, a, b, rule.line)
+        }
       }
     }
   }
 
+  plain = Lookup(segregation.rules.filter(rule => rule.distances is none))
+  too_close = distances.find_too_close(deck, segregation).map(pair => Clash {
+    first: deck.vehicles[pair.first],
+    second: deck.vehicles[pair.second],
+    rule_line: pair.rule_line,
+    breach: :too_close(pair.shortfall),
+  })
+
+  var clashes = find_nose_to_tail(deck, plain) + find_alongside(deck, plain) + too_close
+  clashes.sort_by(clash => (clash.places(), clash.rule_line))
+  clashes.dedup_by(clash => clash.places())
+  clashes
+}
+
+fn Clash.places(self) -> (Bool, Size, Metres, Size, Metres) {
+  (@first.lane != @second.lane, @first.lane, @first.front, @second.lane, @second.front)
+}
+
+fn find_nose_to_tail(deck: Deck, plain: Lookup) -> List<Clash> {
   vehicles = deck.vehicles
-  lookup = Lookup(segregation.rules)
   var found = List<Clash>()
   for at in 1..vehicles.size {
     first = vehicles[at - 1]
     second = vehicles[at]
-    if first.lane == second.lane and lookup.earliest(first.load, second.load) is some(rule_line) {
-      found.push(Clash { first, second, rule_line })
+    if first.lane == second.lane and plain.earliest(first.load, second.load) is some(rule_line) {
+      found.push(Clash { first, second, rule_line, breach: :nose_to_tail })
     }
   }
 
   found
 }
 
-pub fn find_alongside(deck: Deck, segregation: Table) -> List<Clash> {
-  claim every clash in result {
-    clash.is_among(deck.vehicles, segregation) and are_alongside(clash.first, clash.second)
-  }
-
-  claim every a in deck.vehicles {
-    every b in deck.vehicles {
-      if are_alongside(a, b) and forbids(segregation, a, b) { has_pair(result, a, b) }
-    }
-  }
-
-  lookup = Lookup(segregation.rules)
+fn find_alongside(deck: Deck, plain: Lookup) -> List<Clash> {
   var found = List<Clash>()
   for first in deck.vehicles {
-    beside = vehicles_alongside(deck, first)
-    for seen, second in beside {
-      invariant every b in beside[..seen] {
-        if forbids(segregation, first, b) { has_pair(found, first, b) }
-      }
-
-      if lookup.earliest(first.load, second.load) is some(rule_line) {
-        found.push(Clash { first, second, rule_line })
+    for second in vehicles_alongside(deck, first) {
+      if plain.earliest(first.load, second.load) is some(rule_line) {
+        found.push(Clash { first, second, rule_line, breach: :alongside })
       }
     }
   }

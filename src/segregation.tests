@@ -1,5 +1,4 @@
-import ./deck { Metres }
-import ./rulebook { Rule }
+import ./rulebook { Distances }
 import ./samples { vehicle }
 
 fn clashes(vehicles: [Vehicle]) -> List<Text> {
@@ -10,8 +9,7 @@ fn clashes(vehicles: [Vehicle]) -> List<Text> {
     ],
   }
 
-  deck = Deck(vehicles)
-  found = find_nose_to_tail(deck, segregation) + find_alongside(deck, segregation)
+  found = find_clashes(Deck(vehicles), segregation)
   found.map(clash => "{clash.first.name} {clash.second.name} {clash.rule_line}")
 }
 
@@ -58,4 +56,18 @@ test "a long vehicle is alongside every short one, on both sides" {
 
 test "an empty lane separates the lanes beside it" {
   expect clashes([load("fuel", 0, 0, 10), load("hay", 2, 0, 10)]).is_empty()
+}
+
+test "a pair that breaks rules of both kinds is listed once, for the earliest" {
+  (plain_line, distance_line) = each((1, 2), (2, 1))
+  distances = Distances { along: 6, across: 3 }
+  rules = [
+    Rule { first: "fuel", second: "hay", line: plain_line },
+    Rule { first: "hay", second: "fuel", line: distance_line, distances },
+    Rule { first: "fuel", second: "hay", line: 3, distances },
+  ]
+  deck = Deck([load("fuel", 0, 0, 10), load("hay", 0, 12, 20)])
+  expect find_clashes(deck, Table { rules, lane_widths: [3] }) is [only]
+    and only.rule_line == 1
+    and (only.breach == :nose_to_tail) == (plain_line == 1)
 }

@@ -1,16 +1,12 @@
 // Judges a loading plan by every rule, and puts a safe one's vehicles in unloading order.
 import ./deck { Collision, Deck, Vehicle, is_ahead, none_collide }
+import ./distances { has_widths_for }
 import ./loads { BadLoad, carries_both }
 import ./rulebook { Table }
-import ./segregation { Clash, are_alongside, are_nose_to_tail, forbids }
+import ./segregation { Clash, breaks }
 import ./trapping { Trap, traps }
 
-pub type Fault =
-  | collision(Collision)
-  | trap(Trap)
-  | load(BadLoad)
-  | nose_to_tail(Clash)
-  | alongside(Clash)
+pub type Fault = collision(Collision) | trap(Trap) | load(BadLoad) | clash(Clash)
 
 pub data Unsafe { faults: List<Fault> }
 
@@ -36,7 +32,7 @@ spec fn are_loads_allowed(vehicles: [Vehicle], rules: Table) -> Bool {
 spec fn is_segregated(aboard: [Vehicle], rules: Table) -> Bool {
   every a in aboard {
     every b in aboard {
-      if are_nose_to_tail(a, b, aboard) or are_alongside(a, b) { not forbids(rules, a, b) }
+      every rule in rules.rules { not breaks(rule, a, b, aboard, rules.lane_widths) }
     }
   }
 }
@@ -46,10 +42,7 @@ pub spec fn is_real(fault: Fault, vehicles: [Vehicle], rules: Table) -> Bool {
     :collision(pair) => pair.is_among(vehicles)
     :trap(trap) => trap.is_among(vehicles)
     :load(bad) => bad.is_among(vehicles, rules.rules)
-    :nose_to_tail(clash) =>
-      clash.is_among(vehicles, rules) and are_nose_to_tail(clash.first, clash.second, vehicles)
-    :alongside(clash) =>
-      clash.is_among(vehicles, rules) and are_alongside(clash.first, clash.second)
+    :clash(clash) => clash.is_earliest_among(vehicles, rules)
   }
 }
 
@@ -64,6 +57,7 @@ pub spec fn can_be_driven(sequence: [Vehicle]) -> Bool {
 
 // At each port the lanes take turns in the order they were declared, each from its exit.
 pub fn sequence(vehicles: [Vehicle], rules: Table) -> List<Vehicle> fails Unsafe {
+  proved require has_widths_for(rules, vehicles)
   claim succeeds == is_safe(vehicles, rules)
   claim if succeeds { is_permutation(result, vehicles) and can_be_driven(result) }
   claim if fails Unsafe { faults: reported } {
@@ -81,6 +75,7 @@ pub fn sequence(vehicles: [Vehicle], rules: Table) -> List<Vehicle> fails Unsafe
 }
 
 fn find_faults(deck: Deck, rules: Table) -> List<Fault> {
+  proved require has_widths_for(rules, deck.vehicles)
   claim result.is_empty()
     == (none_trapped(deck.vehicles)
       and are_loads_allowed(deck.vehicles, rules)
@@ -89,8 +84,7 @@ fn find_faults(deck: Deck, rules: Table) -> List<Fault> {
 
   trapping.find_traps(deck).map(trap => Fault.trap(trap))
     + loads.find_bad_loads(deck.vehicles, rules.rules).map(bad => Fault.load(bad))
-    + segregation.find_nose_to_tail(deck, rules).map(clash => Fault.nose_to_tail(clash))
-    + segregation.find_alongside(deck, rules).map(clash => Fault.alongside(clash))
+    + segregation.find_clashes(deck, rules).map(clash => Fault.clash(clash))
 }
 
 // The rules only look at the deck as it's loaded. That's enough, since a vehicle that keeps two

@@ -27,7 +27,11 @@ test "one fault doesn't hide another" {
     vehicle("b", 0, 5, 9, port: 0, group: "hay"),
     vehicle("c", 1, 0, 5, port: 0, group: "hay"),
   ]
-  expect faults_of(vehicles) is [:trap(_), :nose_to_tail(_), :alongside(_)]
+  expect faults_of(vehicles) is [
+    :trap(_),
+    :clash(Clash { breach: :nose_to_tail, .. }),
+    :clash(Clash { breach: :alongside, .. }),
+  ]
 }
 
 test "collisions are reported on their own" {
