@@ -1,5 +1,5 @@
 // Looks up a Draft's names, so that only declared ports, lanes and cargo groups get any further.
-import ./deck { Vehicle }
+import ./deck { Length, Vehicle }
 import ./names
 import ./problems { Problem, Rejected, blames }
 import ./rulebook { Table }
@@ -74,6 +74,14 @@ spec fn has_repeat(load: [Text]) -> Bool {
   }
 }
 
+spec fn needs_widths(draft: Draft) -> Bool {
+  any rule in draft.rules { rule.distances is not none }
+}
+
+spec fn lacks_width(draft: Draft, line: Int) -> Bool {
+  needs_widths(draft) and any lane in draft.lanes { lane.line == line and lane.width is none }
+}
+
 // What's missing from the whole manifest is on no line.
 spec fn is_badly_declared(draft: Draft, place: Int?) -> Bool {
   line = place else return draft.ports.is_empty() or draft.lanes.is_empty()
@@ -86,9 +94,13 @@ spec fn is_badly_declared(draft: Draft, place: Int?) -> Bool {
     )
 }
 
+// A missing width counts too, since it's reported in the same round.
 pub spec fn has_bad_name(draft: Draft, place: Int?) -> Bool {
   is_badly_declared(draft, place)
-    or (place is some(line) and (uses_undeclared(draft, line) or repeats_a_group(draft, line)))
+    or (place is some(line)
+      and (uses_undeclared(draft, line)
+        or repeats_a_group(draft, line)
+        or lacks_width(draft, line)))
 }
 
 pub spec fn has_good_names(draft: Draft) -> Bool {
@@ -129,8 +141,14 @@ pub spec fn Manifest.is_true_to(self, draft: Draft) -> Bool {
   @ports == draft.ports
     and @lanes == draft.lanes
     and @rules.rules == draft.rules
+    and are_widths_of(@rules.lane_widths, draft)
     and @vehicles.size == draft.vehicles.size
     and every at in 0..@vehicles.size { stands_for(@vehicles[at], draft.vehicles[at], draft) }
+}
+
+spec fn are_widths_of(widths: [Length], draft: Draft) -> Bool {
+  if not needs_widths(draft) { return widths.is_empty() }
+  widths.size == draft.lanes.size and every at, width in widths { draft.lanes[at].width == width }
 }
 
 pub fn resolve(draft: Draft) -> Manifest fails Rejected {
@@ -150,6 +168,7 @@ pub fn resolve(draft: Draft) -> Manifest fails Rejected {
     + undeclared("lane", lanes, draft.vehicles.map(entry => (entry.lane, entry.line)))
     + undeclared_groups(draft)
     + draft.vehicles.flat_map(entry => repeats_in_load(entry))
+    + missing_widths(draft)
   if not problems.is_empty() { fail Rejected.in_line_order(problems) }
 
   vehicles = draft.vehicles.map(entry => Vehicle {
@@ -162,7 +181,8 @@ pub fn resolve(draft: Draft) -> Manifest fails Rejected {
     load: entry.load,
   })
 
-  Manifest { ports: draft.ports, lanes: draft.lanes, rules: Table { rules: draft.rules }, vehicles }
+  rules = Table { rules: draft.rules, lane_widths: lane_widths(draft) }
+  Manifest { ports: draft.ports, lanes: draft.lanes, rules, vehicles }
 }
 
 fn index_by_name(declarations: [Declaration]) -> Map<Text, Size> {
@@ -172,6 +192,29 @@ fn index_by_name(declarations: [Declaration]) -> Map<Text, Size> {
   var index = Map<Text, Size>()
   for at, declaration in declarations { index[declaration.name] = at }
   index
+}
+
+fn missing_widths(draft: Draft) -> List<Problem> {
+  claim every place: Int? {
+    blames(result, place) == (place is some(line) and lacks_width(draft, line))
+  }
+
+  rule = draft.rules.first_where(rule => rule.distances is not none) else return []
+  draft.lanes.filter(lane => lane.width is none).map(lane => Problem {
+    line: lane.line,
+    message: "the lane \"{lane.name}\" needs a width, since line {rule.line} gives distances",
+  })
+}
+
+fn lane_widths(draft: Draft) -> List<Length> {
+  proved require if needs_widths(draft) {
+    every lane in draft.lanes { lane.width is not none }
+  }
+
+  claim are_widths_of(result, draft)
+
+  if draft.rules.all(rule => rule.distances is none) { return [] }
+  draft.lanes.map(lane => lane.width else panic("every lane has a width"))
 }
 
 // A misspelled group in a rule matters as much as one on a vehicle, since it would void the rule.

@@ -8,6 +8,8 @@ const names: List<Text> = ["port", "lane", "cargo", "segregate", "#", "#2", "a #
   + ["Tiree", "Tire", "Castle Bay", "Tórshavn", "Torshavn", "干草", "it's", `a\b`, `{n}`]
   + ["+", "a+b", "a + b", "width", "along"]
 
+const lane_count = 4  // So that there can be two lanes between a pair.
+
 // Distances are in millimetres.
 data Parked {
   name: Text = "",
@@ -19,7 +21,7 @@ data Parked {
   load: List<Int>,
 }
 
-data Apart { line: Int = 0, first: Int, second: Int }
+data Apart { line: Int = 0, first: Int, second: Int, along_across: (Int, Int)? = none }
 
 data Plan {
   ports: List<Text>,
@@ -50,7 +52,7 @@ fn Plan.cargo(self, v: Parked) -> Text { v.load.map(group => @groups[group]).joi
 fn random_plan(edit rng: random.Rng) -> Plan {
   var plan = Plan {
     ports: rng.sample(names, 3),
-    lanes: rng.sample(names, 3),
+    lanes: rng.sample(names, lane_count),
     groups: rng.sample(names, 4),
   }
 
@@ -59,11 +61,16 @@ fn random_plan(edit rng: random.Rng) -> Plan {
   }
 
   for _ in 0..rng.below(4) {
-    plan.rules.push(Apart { first: rng.below(4), second: rng.below(4) })
+    var rule = Apart { first: rng.below(4), second: rng.below(4) }
+    if rng.below(2) == 0 {
+      rule.along_across = (random_distance(edit rng, 1, 6), random_distance(edit rng, 1, 4))
+    }
+
+    plan.rules.push(rule)
   }
 
   // Most lanes are loaded sensibly, or hardly any plan would pass.
-  for lane in 0..3 {
+  for lane in 0..lane_count {
     var at = 0, port = 0
     is_careless = rng.below(10) == 0
     for _ in 0..rng.below(5) {
@@ -88,7 +95,7 @@ type Kind = blank | port | lane | group | rule | vehicle
 // Mixes the kinds of statement, but keeps each kind in order. One plan in four gets bad names.
 fn Plan.write_statements(edit self, edit rng: random.Rng) {
   var kinds = List<Kind>()
-  counts = [rng.below(4), 3, 3, 4, @rules.size, @vehicles.size]
+  counts = [rng.below(4), 3, lane_count, 4, @rules.size, @vehicles.size]
   for kind in Kind.all { kinds.grow_by(counts[Int(kind)], kind) }
   rng.shuffle(edit kinds)
 
@@ -107,7 +114,16 @@ fn Plan.write_statements(edit self, edit rng: random.Rng) {
       :group => ["group", @groups[turn]]
       :rule => {
         @rules[turn].line = line
-        ["segregate", @groups[@rules[turn].first], @groups[@rules[turn].second]]
+        var rule: List<Text> = [
+          "segregate",
+          @groups[@rules[turn].first],
+          @groups[@rules[turn].second],
+        ]
+        if @rules[turn].along_across is some((along, across)) {
+          rule += ["along", spelled(along, edit rng), "across", spelled(across, edit rng)]
+        }
+
+        rule
       }
       :vehicle => {
         @vehicles[turn].line = line
@@ -222,6 +238,17 @@ fn Plan.check_names(self, edit errors: Errors) {
   }
 }
 
+fn Plan.check_widths(self, edit errors: Errors) {
+  rule = @statements.find_where(words => words is ["segregate", _, _, _, ..]) else return
+  for index, words in @statements {
+    if words is ["lane", name] {
+      errors.push(
+        (index + 1, "the lane \"{name}\" needs a width, since line {rule + 1} gives distances")
+      )
+    }
+  }
+}
+
 fn noun(keyword: Str) -> Str {
   if keyword == "group" { "cargo group" } else { keyword }
 }
@@ -262,7 +289,7 @@ fn extent(v: Parked) -> Text { "{metres(v.at)} m to {metres(v.end)} m" }
 // Sails the route, and returns a line for each port and each vehicle that can drive off there.
 // A vehicle that misses its port is added to `errors`, and is towed away when its lane clears.
 fn Plan.sail(self, edit errors: Errors) -> List<Text> {
-  var queues = List.filled_by(3, lane => @queue(lane)), log = List<Text>()
+  var queues = List.filled_by(lane_count, lane => @queue(lane)), log = List<Text>()
   for port, name in @ports {
     var rows = List<Text>()
     for edit queue in queues {
@@ -293,27 +320,44 @@ fn Apart.is_about(self, v: Parked, other: Parked) -> Bool {
   v.load.any(a => other.load.any(b => [a, b].sorted() == [@first, @second].sorted()))
 }
 
-fn Plan.check_pair(self, v: Parked, relation: Str, other: Parked, edit errors: Errors) {
-  broken = @rules.filter(rule => rule.is_about(v, other))
-  if broken.min_by(rule => rule.line) is some(rule) {
-    neighbor = "{other.name} ({@cargo(other)}, line {other.line})"
-    subject = "{v.name} ({@cargo(v)})"
-    errors.push_unique(
-      (v.line, "{subject} is {relation} {neighbor}, which line {rule.line} forbids")
-    )
-  }
+// Returns how `v` is a neighbor of one that's ahead of it, or in the lane before.
+fn Plan.relation(self, v: Parked, other: Parked) -> Text? {
+  queue = @queue(v.lane)
+  if queue.find(other) is some(at) and queue.get(at + 1) == v { return "nose to tail with" }
+  is_beside = @cells()
+    .any(cell => @occupants(v.lane, cell) == [v] and @occupants(v.lane - 1, cell) == [other])
+  if is_beside { "alongside" } else { none }
 }
 
-fn Plan.check_neighbors(self, edit errors: Errors) {
-  for lane in 0..3 {
-    queue = @queue(lane)
-    for at in 1..queue.size {
-      @check_pair(queue[at], "nose to tail with", queue[at - 1], edit errors)
-    }
+// Returns the error for a rule about the two vehicles' cargo, if they break it.
+fn Plan.breach(self, rule: Apart, v: Parked, other: Parked) -> Text? {
+  subject = "{v.name} ({@cargo(v)})"
+  neighbor = "{other.name} ({@cargo(other)}, line {other.line})"
+  (least_along, least_across) = rule.along_across
+    else return "{subject} is {try @relation(v, other)} {neighbor}, which line {rule.line} forbids"
 
-    for cell in @cells() {
-      if @occupants(lane, cell) is [left] and @occupants(lane + 1, cell) is [right] {
-        @check_pair(right, "alongside", left, edit errors)
+  along = if other.end <= v.at {
+    v.at - other.end
+  } else if v.end <= other.at {
+    other.at - v.end
+  } else {
+    0
+  }
+
+  var across = 0
+  for lane in other.lane + 1..v.lane { across += @widths[lane] else panic("widths were checked") }
+  if along >= least_along or across >= least_across { return none }
+  "{subject} is {metres(along)} m along and {metres(across)} m across from {neighbor}, but "
+    + "line {rule.line} needs {metres(least_along)} m along or {metres(least_across)} m across"
+}
+
+// Tries every rule on every two vehicles.
+fn Plan.check_pairs(self, edit errors: Errors) {
+  for v in @vehicles {
+    for other in @vehicles.filter(other => (other.lane, other.at) < (v.lane, v.at)) {
+      rules = @rules.filter(rule => rule.is_about(v, other)).sorted_by(rule => rule.line)
+      if rules.filter_map(rule => @breach(rule, v, other)) is [earliest, ..] {
+        errors.push((v.line, earliest))
       }
     }
   }
@@ -336,12 +380,13 @@ fn shown(errors: Errors) -> List<Text> {
 fn expected_verdict(plan: Plan) -> List<Text> {
   var errors = Errors()
   plan.check_names(edit errors)
+  plan.check_widths(edit errors)
   if not errors.is_empty() { return shown(errors) }
   plan.check_overlaps(edit errors)
   if not errors.is_empty() { return shown(errors) }
   log = plan.sail(edit errors)
   plan.check_loads(edit errors)
-  plan.check_neighbors(edit errors)
+  plan.check_pairs(edit errors)
   if errors.is_empty() { log } else { shown(errors) }
 }
 
@@ -372,7 +417,7 @@ test "the random plans reach every kind of verdict" {
 
   for kind in [
     "vehicles", "never declared", "already declared", "overlaps", "trapped", "nose", "alongside",
-    "more than once", "carries",
+    "more than once", "carries", "needs a width", "along or",
   ] {
     expect verdicts.count(verdict => verdict.contains(kind)) >= 20
   }

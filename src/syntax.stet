@@ -1,11 +1,11 @@
 // Reads a manifest's lines into a Draft, whose names haven't been looked up yet.
 import ./deck { Length, Metres }
 import ./grammar {
-  is_extent, is_length, is_load, is_statement, is_vehicle_form, lines_of, lines_with, millimetres,
-  unreadable_lines, words_on,
+  is_distance_form, is_extent, is_length, is_load, is_statement, is_vehicle_form, lines_of,
+  lines_with, millimetres, unreadable_lines, words_on,
 }
 import ./problems { Problem, Rejected }
-import ./rulebook { Rule }
+import ./rulebook { Distances, Rule }
 import ./words { Unreadable }
 
 // Only a lane can have a width.
@@ -34,7 +34,7 @@ table Keyword | form: Str               | extra: Str? {
   port        | "port NAME"             | none
   lane        | "lane NAME"             | "width METRES"
   group       | "group NAME"            | none
-  segregate   | "segregate GROUP GROUP" | none
+  segregate   | "segregate GROUP GROUP" | "along METRES across METRES"
   vehicle     | "vehicle NAME lane LANE at METRES length METRES to PORT cargo GROUP" | "+ GROUP"
 }
 
@@ -66,9 +66,15 @@ spec fn are_declared(items: [Declaration], keyword: [u8], lines: [List<u8>], las
 
 spec fn is_on_its_line(rule: Rule, lines: [List<u8>]) -> Bool {
   words_on(lines, rule.line) is some(words)
-    and words.size == 3
+    and words.size >= 3
     and words[1] == rule.first
     and words[2] == rule.second
+    and match rule.distances {
+      none => words.size == 3
+      some(needed) => is_distance_form(words)
+        and millimetres(words[4]) == needed.along.units
+        and millimetres(words[6]) == needed.across.units
+    }
 }
 
 spec fn Entry.is_on_its_line(self, lines: [List<u8>]) -> Bool {
@@ -132,6 +138,14 @@ fn Draft.add(edit self, statement: [Text], line: Int) fails Unreadable {
       @lanes.push(Declaration { name, line, width: read_length("width", width) })
     ["group", name] => @groups.push(Declaration { name, line })
     ["segregate", first, second] => @rules.push(Rule { first, second, line })
+    ["segregate", first, second, "along", along, "across", across] => {
+      distances = Distances {
+        along: read_length("distance along", along),
+        across: read_length("distance across", across),
+      }
+
+      @rules.push(Rule { first, second, line, distances })
+    }
     ["vehicle", name, "lane", lane, "at", position, "length", length, "to", port, "cargo", ..] => {
       load = read_load(statement[11..]) else fail Unreadable { message: expected_form("vehicle") }
       (front, rear) = read_extent(position, length)

@@ -42,7 +42,7 @@ test "every line that can't be read is reported" {
   expect errors("prot Coll\nlane A\nport Port Ellen\nsegregate a b c\ngroup \"hay") == [
     "1: expected port, lane, group, segregate or vehicle, but found \"prot\"",
     "3: expected `port NAME`, {hint}",
-    "4: expected `segregate GROUP GROUP`, {hint}",
+    "4: expected `segregate GROUP GROUP`, {hint}, and `along METRES across METRES` may follow",
     "5: a quote isn't closed",
   ]
 }
@@ -71,6 +71,17 @@ test "a lane may have a width, which is written like a length" {
   ]
   expect errors(each("lane A width", "lane A width 3 4", "port A width 3", "group A width 3")).size
     == 1
+}
+
+test "a rule gives both distances or neither, and each is written like a length" {
+  expect parse("segregate a b along 6 across .5").rules
+    == [Rule { first: "a", second: "b", line: 1, distances: Distances { along: 6, across: 0.5 } }]
+  expect errors("segregate a b along 0 across 3\nsegregate a b along 6 across 0") == [
+    "1: the distance along has to be more than 0",
+    "2: the distance across has to be more than 0",
+  ]
+  rest = each("along 6", "across 3", "across 3 along 6", "along 6 across", "along 6 across 3 m")
+  expect errors("segregate a b {rest}") is [only] and only.starts_with("1: expected `segregate")
 }
 
 fn load_of(cargo: Str) -> List<Text> {
