@@ -235,13 +235,14 @@ fn undeclared_groups(draft: Draft) -> List<Problem> {
 fn distinct(load: [Text]) -> List<Text> {
   claim every group: Text { result.has(group) == load.has(group) }
 
-  Set.of(load).keys()
+  if load.size == 1 { load.list() } else { Set.of(load).keys() }
 }
 
 fn repeats_in_load(entry: Entry) -> List<Problem> {
   claim result.is_empty() == not has_repeat(entry.load)
   claim every problem in result { problem.line == entry.line }
 
+  if entry.load.size == 1 { return [] }
   var seen = Set<Text>(), problems = List<Problem>(), reported = Set<Text>()
   for group in entry.load {
     if not seen.add(group) and reported.add(group) {

@@ -82,9 +82,12 @@ fn find_faults(deck: Deck, rules: Table) -> List<Fault> {
       and is_segregated(deck.vehicles, rules))
   claim every fault in result { is_real(fault, deck.vehicles, rules) }
 
-  trapping.find_traps(deck).map(trap => Fault.trap(trap))
+  var faults = trapping.find_traps(deck).map(trap => Fault.trap(trap))
     + loads.find_bad_loads(deck.vehicles, rules.rules).map(bad => Fault.load(bad))
-    + segregation.find_clashes(deck, rules).map(clash => Fault.clash(clash))
+
+  // There can be many clashes for each vehicle, so they're moved and not copied.
+  for clash in take segregation.find_clashes(deck, rules) { faults.push(:clash(clash)) }
+  faults
 }
 
 // The rules only look at the deck as it's loaded. That's enough, since a vehicle that keeps two
