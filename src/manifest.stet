@@ -161,28 +161,57 @@ pub fn resolve(draft: Draft) -> Manifest fails Rejected {
       and every place: Int? { blames(reported, place) == has_bad_name(draft, place) }
   }
 
-  ports = index_by_name(draft.ports)
-  lanes = index_by_name(draft.lanes)
-  problems = bad_declarations(draft)
-    + undeclared("port", ports, draft.vehicles.map(entry => (entry.port, entry.line)))
-    + undeclared("lane", lanes, draft.vehicles.map(entry => (entry.lane, entry.line)))
-    + undeclared_groups(draft)
-    + draft.vehicles.flat_map(entry => repeats_in_load(entry))
-    + missing_widths(draft)
+  problems = bad_names(draft)
   if not problems.is_empty() { fail Rejected.in_line_order(problems) }
 
-  vehicles = draft.vehicles.map(entry => Vehicle {
+  prove has_good_names(draft)
+  prove every entry in draft.vehicles { not has_bad_name(draft, entry.line) }
+  prove every rule in draft.rules { not has_bad_name(draft, rule.line) }
+  prove every lane in draft.lanes { not has_bad_name(draft, lane.line) }
+  rules = Table { rules: draft.rules, lane_widths: lane_widths(draft) }
+  Manifest { ports: draft.ports, lanes: draft.lanes, rules, vehicles: vehicles_of(draft) }
+}
+
+fn bad_names(draft: Draft) -> List<Problem> {
+  claim every place: Int? { blames(result, place) == has_bad_name(draft, place) }
+
+  bad_declarations(draft)
+    + undeclared_names(draft)
+    + repeats_in_loads(draft.vehicles)
+    + missing_widths(draft)
+}
+
+fn undeclared_names(draft: Draft) -> List<Problem> {
+  claim every place: Int? {
+    blames(result, place) == (place is some(line) and uses_undeclared(draft, line))
+  }
+
+  ports = index_by_name(draft.ports)
+  lanes = index_by_name(draft.lanes)
+  undeclared("port", ports, draft.vehicles.map(entry => (entry.port, entry.line)))
+    + undeclared("lane", lanes, draft.vehicles.map(entry => (entry.lane, entry.line)))
+    + undeclared_groups(draft)
+}
+
+fn vehicles_of(draft: Draft) -> List<Vehicle> {
+  proved require every entry in draft.vehicles {
+    declares(draft.ports, entry.port) and declares(draft.lanes, entry.lane)
+  }
+
+  claim result.size == draft.vehicles.size
+  claim every at in 0..result.size { stands_for(result[at], draft.vehicles[at], draft) }
+
+  ports = index_by_name(draft.ports)
+  lanes = index_by_name(draft.lanes)
+  draft.vehicles.map(entry => Vehicle {
     name: entry.name,
     line: entry.line,
-    lane: lanes.get(entry.lane) else panic("every lane was found above"),
+    lane: lanes.get(entry.lane) else panic("every lane is declared"),
     front: entry.front,
     rear: entry.rear,
-    port: ports.get(entry.port) else panic("every port was found above"),
+    port: ports.get(entry.port) else panic("every port is declared"),
     load: entry.load,
   })
-
-  rules = Table { rules: draft.rules, lane_widths: lane_widths(draft) }
-  Manifest { ports: draft.ports, lanes: draft.lanes, rules, vehicles }
 }
 
 fn index_by_name(declarations: [Declaration]) -> Map<Text, Size> {
@@ -226,10 +255,27 @@ fn undeclared_groups(draft: Draft) -> List<Problem> {
 
   groups = index_by_name(draft.groups)
   with_two_groups = draft.rules.filter(rule => rule.second != rule.first)
-  carried = draft.vehicles.flat_map(entry => distinct(entry.load).map(group => (group, entry.line)))
-  undeclared("cargo group", groups, carried)
+  undeclared("cargo group", groups, groups_carried(draft.vehicles))
     + undeclared("cargo group", groups, draft.rules.map(rule => (rule.first, rule.line)))
     + undeclared("cargo group", groups, with_two_groups.map(rule => (rule.second, rule.line)))
+}
+
+// Returns each group of each load once, with its vehicle's line.
+fn groups_carried(entries: [Entry]) -> List<(Text, Int)> {
+  claim every mention in result {
+    any entry in entries { entry.line == mention.1 and entry.load.has(mention.0) }
+  }
+
+  claim every entry in entries {
+    every group in entry.load { result.has((group, entry.line)) }
+  }
+
+  var mentions = List<(Text, Int)>()
+  for entry in entries {
+    mentions += distinct(entry.load).map(group => (group, entry.line))
+  }
+
+  mentions
 }
 
 fn distinct(load: [Text]) -> List<Text> {
@@ -238,20 +284,40 @@ fn distinct(load: [Text]) -> List<Text> {
   if load.size == 1 { load.list() } else { Set.of(load).keys() }
 }
 
-fn repeats_in_load(entry: Entry) -> List<Problem> {
-  claim result.is_empty() == not has_repeat(entry.load)
-  claim every problem in result { problem.line == entry.line }
+fn repeats_in_loads(entries: [Entry]) -> List<Problem> {
+  claim every place: Int? {
+    blames(result, place) == any entry in entries { place == entry.line and has_repeat(entry.load) }
+  }
 
-  if entry.load.size == 1 { return [] }
-  var seen = Set<Text>(), problems = List<Problem>(), reported = Set<Text>()
-  for group in entry.load {
-    if not seen.add(group) and reported.add(group) {
-      message = "the cargo group \"{group}\" is written more than once in this load"
-      problems.push(Problem { line: entry.line, message })
+  var problems = List<Problem>()
+  for at, entry in entries {
+    invariant every place: Int? {
+      blames(problems, place)
+        == any done in entries[..at] { place == done.line and has_repeat(done.load) }
     }
+
+    problems += repeated(entry.load).map(group => Problem {
+      line: entry.line,
+      message: "the cargo group \"{group}\" is written more than once in this load",
+    })
   }
 
   problems
+}
+
+fn repeated(load: [Text]) -> List<Text> {
+  claim result.is_empty() == not has_repeat(load)
+
+  if load.size == 1 { return [] }
+  var seen = Set<Text>(), again = List<Text>()
+  for at, group in load {
+    invariant every name: Text { seen.has(name) == load[..at].has(name) }
+    invariant again.is_empty() == not has_repeat(load[..at])
+
+    if not seen.add(group) { again.push(group) }
+  }
+
+  distinct(again)
 }
 
 fn undeclared(kind: Str, index: Map<Text, Size>, mentions: [(Text, Int)]) -> List<Problem> {

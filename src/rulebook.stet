@@ -18,62 +18,89 @@ pub spec fn Rule.covers(self, a: [Text], b: [Text]) -> Bool {
   (a.has(@first) and b.has(@second)) or (a.has(@second) and b.has(@first))
 }
 
-// Maps a group, and then another, to the earliest line that names them together.
-pub type Lookup { lines: Map<Text, Map<Text, Int>> }
+// `lines` maps a group, and then another, to the earliest of the rules that name them together.
+pub type Lookup { pub readonly rules: ProofOnly<List<Rule>>, lines: Lines }
+  claim are_earliest(@lines, @rules)
 
-spec fn Lookup.line_for(self, a: Text, b: Text) -> Int? { (try @lines.get(a)).get(b) }
+type Lines = Map<Text, Map<Text, Int>>
 
-pub spec fn Lookup.is_for(self, rules: [Rule]) -> Bool {
-  (every a: Text {
+spec fn line_for(lines: Lines, a: Text, b: Text) -> Int? { (try lines.get(a)).get(b) }
+
+spec fn are_earliest(lines: Lines, rules: [Rule]) -> Bool {
+  every a: Text {
     every b: Text {
-      if @line_for(a, b) is some(line) {
-        any rule in rules { rule.line == line and rule.names(a, b) }
+      if line_for(lines, a, b) is some(line) {
+        (any rule in rules { rule.line == line and rule.names(a, b) }) and every rule in rules {
+          if rule.names(a, b) { line <= rule.line }
+        }
+      } else {
+        every rule in rules { not rule.names(a, b) }
       }
     }
-  })
-    and every rule in rules {
-      @line_for(rule.first, rule.second) is some(line)
-        and line <= rule.line
-        and @line_for(rule.second, rule.first) is some(back)
-        and back <= rule.line
-    }
+  }
 }
 
 pub fn Lookup.new(rules: [Rule]) -> Lookup {
-  claim result.is_for(rules)
+  claim result.rules == rules
 
-  var lookup = Lookup { lines: Map() }
+  var lines = Lines()
   for at, rule in rules {
-    invariant lookup.is_for(rules[..at])
+    invariant are_earliest(lines, rules[..at])
 
-    lookup.add(rule.first, rule.second, rule.line)
-    lookup.add(rule.second, rule.first, rule.line)
+    add_line(edit lines, rule.first, rule.second, rule.line)
+    add_line(edit lines, rule.second, rule.first, rule.line)
   }
 
-  lookup
+  Lookup { rules: proof_only(rules), lines }
 }
 
-fn Lookup.add(edit self, a: Text, b: Text, line: Int) {
-  claim @line_for(a, b) == min((old self).line_for(a, b) else line, line)
+fn add_line(edit lines: Lines, a: Text, b: Text, line: Int) {
+  claim line_for(lines, a, b) == min(line_for(old lines, a, b) else line, line)
   claim every x: Text {
     every y: Text {
-      (x == a and y == b) or @line_for(x, y) == (old self).line_for(x, y)
+      (x == a and y == b) or line_for(lines, x, y) == line_for(old lines, x, y)
     }
   }
 
-  edit partners = @lines.get_or_insert(a, Map())
+  edit partners = lines.get_or_insert(a, Map())
   partners[b] = min(partners.get(b) else line, line)
 }
 
 // Returns the line of the earliest rule that covers the two loads.
 pub fn Lookup.earliest(self, a: [Text], b: [Text]) -> Int? {
+  claim if result is some(line) {
+    any rule in @rules { rule.line == line and rule.covers(a, b) }
+  }
+
+  claim every rule in @rules {
+    if rule.covers(a, b) { result is some(line) and line <= rule.line }
+  }
+
   var earliest: Int? = none
-  for group in a {
-    partners = @lines.get(group) else continue
-    for other in b {
-      if partners.get(other) is some(line) { earliest = min(earliest else line, line) }
+  for at, group in a {
+    invariant if earliest is some(line) {
+      any rule in @rules { rule.line == line and rule.covers(a, b) }
     }
+
+    invariant every rule in @rules {
+      if rule.covers(a[..at], b) { earliest is some(line) and line <= rule.line }
+    }
+
+    if @earliest_with(group, b) is some(line) { earliest = min(earliest else line, line) }
   }
 
   earliest
+}
+
+fn Lookup.earliest_with(self, group: Text, load: [Text]) -> Int? {
+  claim if result is some(line) {
+    any other in load { line_for(@lines, group, other) == line }
+  }
+
+  claim every other in load {
+    if line_for(@lines, group, other) is some(line) { result is some(least) and least <= line }
+  }
+
+  partners = try @lines.get(group)
+  load.filter_map(other => partners.get(other)).min()
 }

@@ -171,6 +171,8 @@ fn read_load(cargo: [Text]) -> List<Text>? {
   if cargo.size % 2 == 0 { return none }
   var load = List<Text>()
   for at, word in cargo {
+    invariant load.size == (at + 1) / 2 and every i, group in load { cargo[2 * i] == group }
+
     if at % 2 == 0 { load.push(word) } else if word != "+" { return none }
   }
 
