@@ -1,6 +1,7 @@
 // The rules that keep two vehicles some distance apart, whatever stands between them.
 import ./areas { Area, Index, Item }
 import ./deck { Deck, Length, Metres, Vehicle, are_level }
+import ./layout { Layout, is_placed, widths_between }
 import ./rulebook { Distances, Rule, Table }
 
 // Both gaps are in millimetres.
@@ -32,86 +33,233 @@ pub data Shortfall { along: Metres, across: Metres, needed: Distances }
 // `first` and `second` are indexes into a deck's vehicles.
 pub data TooClose { first: Size, second: Size, rule_line: Int, shortfall: Shortfall }
 
+// True if the pair breaks the rule, and by just the gaps that it gives.
+pub spec fn TooClose.breaks(self, rule: Rule, vehicles: [Vehicle], widths: [Length]) -> Bool {
+  @first < @second < vehicles.size
+    and are_too_close(vehicles[@first], vehicles[@second], rule, widths)
+    and @rule_line == rule.line
+    and rule.distances == @shortfall.needed
+    and @shortfall.along.units == gap_along(vehicles[@first], vehicles[@second])
+    and @shortfall.across.units == gap_across(vehicles[@first], vehicles[@second], widths)
+}
+
+// True if the two vehicles are listed for that line or an earlier one.
+pub spec fn is_listed(pairs: [TooClose], a: Int, b: Int, line: Int) -> Bool {
+  any pair in pairs {
+    pair.first == min(a, b) and pair.second == max(a, b) and pair.rule_line <= line
+  }
+}
+
+pub spec fn lists_all(
+  pairs: [TooClose],
+  rule: Rule,
+  vehicles: [Vehicle],
+  widths: [Length],
+) -> Bool {
+  every j in 0..vehicles.size {
+    every i in 0..j {
+      if are_too_close(vehicles[i], vehicles[j], rule, widths) { is_listed(pairs, i, j, rule.line) }
+    }
+  }
+}
+
 // A pair may be listed more than once, if it breaks several rules or both carry both groups.
 pub fn find_too_close(deck: Deck, segregation: Table) -> List<TooClose> {
   proved require has_widths_for(segregation, deck.vehicles)
+  spec widths = segregation.lane_widths
+  claim every pair in result {
+    any rule in segregation.rules { pair.breaks(rule, deck.vehicles, widths) }
+  }
+
+  claim every rule in segregation.rules { lists_all(result, rule, deck.vehicles, widths) }
 
   var found = List<TooClose>()
   rules = segregation.rules.filter(rule => rule.distances is not none)
   if rules.is_empty() { return found }
 
-  carriers = index_by_group(deck.vehicles, segregation.lane_widths)
-  for (first, second), alike in rules.group_by(rule => (rule.first, rule.second)) {
-    if carriers.get(first) is some(a) and carriers.get(second) is some(b) {
-      found += if a.items.size <= b.items.size {
-        search(a.items, b, alike)
-      } else {
-        search(b.items, a, alike)
+  layout = Layout(deck.vehicles, segregation.lane_widths)
+  by_groups = rules.group_by(rule => (rule.first, rule.second)).entry_list()
+  for at, entry in by_groups {
+    invariant every pair in found {
+      any rule in segregation.rules { pair.breaks(rule, deck.vehicles, widths) }
+    }
+
+    invariant every done in by_groups[..at] {
+      every rule in done.value { lists_all(found, rule, deck.vehicles, widths) }
+    }
+
+    found += search_groups(layout, entry.key.0, entry.key.1, entry.value)
+  }
+
+  found
+}
+
+// The rules all name the same two groups, so one search at their furthest reach serves them all.
+fn search_groups(layout: Layout, first: Text, second: Text, rules: [Rule]) -> List<TooClose> {
+  proved require every rule in rules { rule.first == first and rule.second == second }
+  claim every pair in result {
+    any rule in rules { pair.breaks(rule, layout.vehicles, layout.widths) }
+  }
+
+  claim every rule in rules { lists_all(result, rule, layout.vehicles, layout.widths) }
+
+  a = layout.carriers.get(first) else return []
+  b = layout.carriers.get(second) else return []
+  if a.items.size <= b.items.size {
+    search(layout, a.items, b, rules)
+  } else {
+    search(layout, b.items, a, rules)
+  }
+}
+
+// True if both items are vehicles, whose loads all of the rules are about.
+spec fn are_covered(layout: Layout, a: Item, b: Item, rules: [Rule]) -> Bool {
+  is_placed(a, layout.vehicles, layout.widths)
+    and is_placed(b, layout.vehicles, layout.widths)
+    and every rule in rules {
+      rule.covers(layout.vehicles[a.id].load, layout.vehicles[b.id].load)
+    }
+}
+
+spec fn is_breach(layout: Layout, a: Item, b: Item, rule: Rule) -> Bool {
+  a.id != b.id
+    and a.id < layout.vehicles.size
+    and b.id < layout.vehicles.size
+    and are_too_close(layout.vehicles[a.id], layout.vehicles[b.id], rule, layout.widths)
+}
+
+fn search(layout: Layout, items: [Item], others: Index, rules: [Rule]) -> List<TooClose> {
+  proved require every a in items {
+    is_placed(a, layout.vehicles, layout.widths)
+      and every b in others.items { are_covered(layout, a, b, rules) }
+  }
+
+  claim every pair in result {
+    any rule in rules { pair.breaks(rule, layout.vehicles, layout.widths) }
+  }
+
+  claim every a in items {
+    every b in others.items {
+      every rule in rules {
+        if is_breach(layout, a, b, rule) { is_listed(result, a.id, b.id, rule.line) }
       }
     }
   }
 
+  reach = furthest_reach(rules)
+  var found = List<TooClose>()
+  for at, item in items {
+    invariant every pair in found {
+      any rule in rules { pair.breaks(rule, layout.vehicles, layout.widths) }
+    }
+
+    invariant every a in items[..at] {
+      every b in others.items {
+        every rule in rules {
+          if is_breach(layout, a, b, rule) { is_listed(found, a.id, b.id, rule.line) }
+        }
+      }
+    }
+
+    found += search_around(layout, item, reach, others, rules)
+  }
+
   found
 }
 
-// Returns where the vehicles that carry each group stand. Each is as wide as its lane.
-fn index_by_group(vehicles: [Vehicle], widths: [Length]) -> Map<Text, Index> {
-  proved require every vehicle in vehicles { vehicle.lane < widths.size }
+// In millimetres.
+data Reach { along: Int, across: Int }
 
-  edges = lane_edges(widths)
-  var carriers = Map<Text, List<Item>>()
-  for id, vehicle in vehicles {
-    area = Area {
-      front: vehicle.front.units,
-      rear: vehicle.rear.units,
-      left: edges[vehicle.lane],
-      right: edges[vehicle.lane + 1],
+spec fn Reach.spans(self, rules: [Rule]) -> Bool {
+  every rule in rules {
+    if rule.distances is some(needed) {
+      needed.along.units <= @along and needed.across.units <= @across
     }
-
-    for group in vehicle.load { carriers.get_or_insert(group, []).push(Item { id, area }) }
   }
-
-  var indexes = Map<Text, Index>()
-  for group, items in carriers { indexes[group] = Index(items) }
-  indexes
 }
 
-// Lane n lies between edges n and n + 1.
-fn lane_edges(widths: [Length]) -> List<i128> {
-  var edges: List<i128> = [0]
-  for lane, width in widths { edges.push(edges[lane] + width.units) }
-  edges
-}
+fn furthest_reach(rules: [Rule]) -> Reach {
+  claim result.spans(rules)
 
-// The rules all name the same two groups, so one search at their furthest reach serves them all.
-fn search(items: [Item], others: Index, rules: [Rule]) -> List<TooClose> {
-  var along = 0, across = 0
+  var reach = Reach { along: 0, across: 0 }
   for rule in rules {
     if rule.distances is some(needed) {
-      along = max(along, needed.along.units)
-      across = max(across, needed.across.units)
+      reach.along = max(reach.along, needed.along.units)
+      reach.across = max(reach.across, needed.across.units)
     }
+  }
+
+  reach
+}
+
+fn search_around(
+  layout: Layout,
+  a: Item,
+  reach: Reach,
+  others: Index,
+  rules: [Rule],
+) -> List<TooClose> {
+  proved require is_placed(a, layout.vehicles, layout.widths) and reach.spans(rules)
+  proved require every b in others.items { are_covered(layout, a, b, rules) }
+  claim every pair in result {
+    any rule in rules { pair.breaks(rule, layout.vehicles, layout.widths) }
+  }
+
+  claim every b in others.items {
+    every rule in rules {
+      if is_breach(layout, a, b, rule) { is_listed(result, a.id, b.id, rule.line) }
+    }
+  }
+
+  surroundings = Area {
+    front: a.area.front - reach.along,
+    rear: a.area.rear + reach.along,
+    left: a.area.left - reach.across,
+    right: a.area.right + reach.across,
+  }
+
+  prove every b in others.items {
+    every rule in rules {
+      if is_breach(layout, a, b, rule) { b.area.overlaps(surroundings) }
+    }
+  } by {
+    gaps_between_areas(a, b, layout.vehicles, layout.widths)
   }
 
   var found = List<TooClose>()
-  for item in items {
-    surroundings = Area {
-      front: item.area.front - along,
-      rear: item.area.rear + along,
-      left: item.area.left - across,
-      right: item.area.right + across,
+  near = others.overlapping(surroundings)
+  for at, other in near {
+    invariant every pair in found {
+      any rule in rules { pair.breaks(rule, layout.vehicles, layout.widths) }
     }
 
-    for other in others.overlapping(surroundings) {
-      if earliest_breach(item, other, rules) is some(pair) { found.push(pair) }
+    invariant every b in near[..at] {
+      every rule in rules {
+        if is_breach(layout, a, b, rule) { is_listed(found, a.id, b.id, rule.line) }
+      }
     }
+
+    if earliest_breach(layout, a, other, rules) is some(pair) { found.push(pair) }
   }
 
   found
 }
 
-fn earliest_breach(a: Item, b: Item, rules: [Rule]) -> TooClose? {
+fn earliest_breach(layout: Layout, a: Item, b: Item, rules: [Rule]) -> TooClose? {
+  proved require are_covered(layout, a, b, rules)
+  claim if result is some(pair) {
+    pair.first == min(a.id, b.id)
+      and pair.second == max(a.id, b.id)
+      and any rule in rules { pair.breaks(rule, layout.vehicles, layout.widths) }
+  }
+
+  claim every rule in rules {
+    if is_breach(layout, a, b, rule) { result is some(pair) and pair.rule_line <= rule.line }
+  }
+
   if a.id == b.id { return none }
+  proof gaps_between_areas(a, b, layout.vehicles, layout.widths)
+  proof gaps_between_areas(b, a, layout.vehicles, layout.widths)
   along = max(max(a.area.front, b.area.front) - min(a.area.rear, b.area.rear), 0)
   across = max(max(a.area.left, b.area.left) - min(a.area.right, b.area.right), 0)
   rule = try rules
@@ -124,7 +272,18 @@ fn earliest_breach(a: Item, b: Item, rules: [Rule]) -> TooClose? {
     shortfall: Shortfall {
       along: Metres.units(Int(along)),
       across: Metres.units(Int(across)),
-      needed: try rule.distances,
+      needed: rule.distances else panic("only rules with distances were kept"),
     },
   }
+}
+
+proof fn gaps_between_areas(a: Item, b: Item, vehicles: [Vehicle], widths: [Length]) {
+  require is_placed(a, vehicles, widths), is_placed(b, vehicles, widths)
+  claim a.area.left < a.area.right and b.area.left < b.area.right
+  claim gap_across(vehicles[a.id], vehicles[b.id], widths)
+    == max(max(a.area.left, b.area.left) - min(a.area.right, b.area.right), 0)
+
+  low = min(vehicles[a.id].lane, vehicles[b.id].lane)
+  high = max(vehicles[a.id].lane, vehicles[b.id].lane)
+  if low < high { widths_between(low + 1, high, widths) }
 }
