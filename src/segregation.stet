@@ -60,39 +60,153 @@ spec fn has_pair(clashes: [Clash], a: Vehicle, b: Vehicle, line: Int) -> Bool {
   }
 }
 
+spec fn has_all(clashes: [Clash], rule: Rule, vehicles: [Vehicle], widths: [Length]) -> Bool {
+  every a in vehicles {
+    every b in vehicles {
+      if breaks(rule, a, b, vehicles, widths) { has_pair(clashes, a, b, rule.line) }
+    }
+  }
+}
+
+spec fn has_no_pair_twice(clashes: [Clash]) -> Bool {
+  every j in 0..clashes.size {
+    every i in 0..j {
+      clashes[i].first != clashes[j].first or clashes[i].second != clashes[j].second
+    }
+  }
+}
+
 // Lists each pair that breaks any rule once. Those that share a lane come first.
 pub fn find_clashes(deck: Deck, segregation: Table) -> List<Clash> {
   proved require has_widths_for(segregation, deck.vehicles)
   claim every clash in result { clash.is_earliest_among(deck.vehicles, segregation) }
-  claim every a in deck.vehicles {
-    every b in deck.vehicles {
-      every rule in segregation.rules {
-        if breaks(rule, a, b, deck.vehicles, segregation.lane_widths) {
-          has_pair(result, a, b, rule.line)
-        }
-      }
+  claim every rule in segregation.rules {
+    has_all(result, rule, deck.vehicles, segregation.lane_widths)
+  }
+
+  claim has_no_pair_twice(result)
+
+  found = find_by_any_rule(deck, segregation)
+  prove every a in found {
+    every b in found {
+      if a.places() == b.places() { a.first == b.first and a.second == b.second }
     }
   }
 
-  plain = Lookup(segregation.rules.filter(rule => rule.distances is none))
-  too_close = distances.find_too_close(deck, segregation).map(pair => Clash {
+  kept = earliest_of_each_pair(found)
+  prove every clash in kept { clash.is_among(deck.vehicles, segregation) }
+  prove every rule in segregation.rules {
+    has_all(kept, rule, deck.vehicles, segregation.lane_widths)
+  }
+
+  kept
+}
+
+fn find_by_any_rule(deck: Deck, segregation: Table) -> List<Clash> {
+  proved require has_widths_for(segregation, deck.vehicles)
+  claim every clash in result { clash.is_among(deck.vehicles, segregation) }
+  claim every rule in segregation.rules {
+    has_all(result, rule, deck.vehicles, segregation.lane_widths)
+  }
+
+  find_neighbors(deck, segregation) + find_too_close(deck, segregation)
+}
+
+fn earliest_of_each_pair(take clashes: List<Clash>) -> List<Clash> {
+  claim every clash in result { (old clashes).has(clash) }
+  claim every clash in old clashes {
+    any kept in result {
+      kept.places() == clash.places() and kept.rule_line <= clash.rule_line
+    }
+  }
+
+  claim every j in 0..result.size {
+    every i in 0..j { result[i].places() < result[j].places() }
+  }
+
+  clashes.sort_by(clash => (clash.places(), clash.rule_line))
+  proof first_of_each_is_earliest(clashes)
+  clashes.dedup_by(clash => clash.places())
+  clashes
+}
+
+proof fn first_of_each_is_earliest(clashes: [Clash]) {
+  require every j in 0..clashes.size {
+    every i in 0..j {
+      (clashes[i].places(), clashes[i].rule_line) <= (clashes[j].places(), clashes[j].rule_line)
+    }
+  }
+
+  spec firsts = clashes.deduped_by(clash => clash.places())
+  claim every clash in firsts { clashes.has(clash) }
+  claim every clash in clashes {
+    any kept in firsts {
+      kept.places() == clash.places() and kept.rule_line <= clash.rule_line
+    }
+  }
+
+  claim every j in 0..firsts.size {
+    every i in 0..j { firsts[i].places() < firsts[j].places() }
+  }
+
+  if clashes.size > 0 { first_of_each_is_earliest(clashes[..clashes.size - 1]) }
+}
+
+// No two vehicles on a deck have the same lane and front, so this tells the pairs apart.
+fn Clash.places(self) -> (Bool, Size, Metres, Size, Metres) {
+  (@first.lane != @second.lane, @first.lane, @first.front, @second.lane, @second.front)
+}
+
+fn find_too_close(deck: Deck, segregation: Table) -> List<Clash> {
+  proved require has_widths_for(segregation, deck.vehicles)
+  claim every clash in result { clash.is_among(deck.vehicles, segregation) }
+  claim every rule in segregation.rules {
+    rule.distances is none or has_all(result, rule, deck.vehicles, segregation.lane_widths)
+  }
+
+  distances.find_too_close(deck, segregation).map(pair => Clash {
     first: deck.vehicles[pair.first],
     second: deck.vehicles[pair.second],
     rule_line: pair.rule_line,
     breach: :too_close(pair.shortfall),
   })
-
-  var clashes = find_nose_to_tail(deck, plain) + find_alongside(deck, plain) + too_close
-  clashes.sort_by(clash => (clash.places(), clash.rule_line))
-  clashes.dedup_by(clash => clash.places())
-  clashes
 }
 
-fn Clash.places(self) -> (Bool, Size, Metres, Size, Metres) {
-  (@first.lane != @second.lane, @first.lane, @first.front, @second.lane, @second.front)
+fn find_neighbors(deck: Deck, segregation: Table) -> List<Clash> {
+  claim every clash in result { clash.is_among(deck.vehicles, segregation) }
+  claim every rule in segregation.rules {
+    rule.distances is not none or has_all(result, rule, deck.vehicles, segregation.lane_widths)
+  }
+
+  plain = Lookup(segregation.rules.filter(rule => rule.distances is none))
+  find_nose_to_tail(deck, plain) + find_alongside(deck, plain)
+}
+
+spec fn Clash.is_covered(self, vehicles: [Vehicle], rules: [Rule]) -> Bool {
+  vehicles.has(@first) and vehicles.has(@second) and any rule in rules {
+    rule.line == @rule_line and rule.covers(@first.load, @second.load)
+  }
+}
+
+spec fn has_if_covered(clashes: [Clash], a: Vehicle, b: Vehicle, rules: [Rule]) -> Bool {
+  every rule in rules {
+    if rule.covers(a.load, b.load) { has_pair(clashes, a, b, rule.line) }
+  }
 }
 
 fn find_nose_to_tail(deck: Deck, plain: Lookup) -> List<Clash> {
+  claim every clash in result {
+    clash.is_covered(deck.vehicles, plain.rules)
+      and clash.breach == :nose_to_tail
+      and are_nose_to_tail(clash.first, clash.second, deck.vehicles)
+  }
+
+  claim every a in deck.vehicles {
+    every b in deck.vehicles {
+      if are_nose_to_tail(a, b, deck.vehicles) { has_if_covered(result, a, b, plain.rules) }
+    }
+  }
+
   vehicles = deck.vehicles
   var found = List<Clash>()
   for at in 1..vehicles.size {
@@ -107,9 +221,24 @@ fn find_nose_to_tail(deck: Deck, plain: Lookup) -> List<Clash> {
 }
 
 fn find_alongside(deck: Deck, plain: Lookup) -> List<Clash> {
+  claim every clash in result {
+    clash.is_covered(deck.vehicles, plain.rules)
+      and clash.breach == :alongside
+      and are_alongside(clash.first, clash.second)
+  }
+
+  claim every a in deck.vehicles {
+    every b in deck.vehicles {
+      if are_alongside(a, b) { has_if_covered(result, a, b, plain.rules) }
+    }
+  }
+
   var found = List<Clash>()
   for first in deck.vehicles {
-    for second in vehicles_alongside(deck, first) {
+    beside = vehicles_alongside(deck, first)
+    for seen, second in beside {
+      invariant every b in beside[..seen] { has_if_covered(found, first, b, plain.rules) }
+
       if plain.earliest(first.load, second.load) is some(rule_line) {
         found.push(Clash { first, second, rule_line, breach: :alongside })
       }

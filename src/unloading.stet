@@ -1,8 +1,8 @@
 // Judges a loading plan by every rule, and puts a safe one's vehicles in unloading order.
-import ./deck { Collision, Deck, Vehicle, is_ahead, none_collide }
-import ./distances { has_widths_for }
+import ./deck { Collision, Deck, Metres, Vehicle, is_ahead, none_collide }
+import ./distances { gap_across, has_widths_for }
 import ./loads { BadLoad, carries_both }
-import ./rulebook { Table }
+import ./rulebook { Rule, Table }
 import ./segregation { Clash, breaks }
 import ./trapping { Trap, traps }
 
@@ -95,4 +95,39 @@ fn find_faults(deck: Deck, rules: Table) -> List<Fault> {
 pub proof fn no_port_leaves_forbidden_neighbors(vehicles: [Vehicle], rules: Table, port: Int) {
   require is_safe(vehicles, rules)
   claim is_segregated(vehicles.filter(vehicle => vehicle.port > port), rules)
+}
+
+// The harm would be two dangerous loads within reach of each other. Take any two vehicles, in
+// either order, and a point on each.
+pub proof fn no_two_points_are_too_close(
+  vehicles: [Vehicle],
+  rules: Table,
+  rule: Rule,
+  i: Size,
+  j: Size,
+  x: Metres,
+  y: Metres,
+) {
+  require is_safe(vehicles, rules), rules.rules.has(rule)
+  require i < vehicles.size, j < vehicles.size, i != j
+  require vehicles[i].load.has(rule.first), vehicles[j].load.has(rule.second)
+  require vehicles[i].front <= x <= vehicles[i].rear, vehicles[j].front <= y <= vehicles[j].rear
+  claim if rule.distances is some(needed) {
+    (x.units - y.units).abs() >= needed.along.units
+      or gap_across(vehicles[i], vehicles[j], rules.lane_widths) >= needed.across.units
+  }
+}
+
+// Another would be a dangerous group that hides behind a harmless one. Leaving groups out of the
+// loads never finds a fault that the whole loads passed with.
+pub proof fn no_group_hides_another(whole: [Vehicle], partial: [Vehicle], rules: Table) {
+  require is_safe(whole, rules), partial.size == whole.size
+  require every at, vehicle in partial {
+    vehicle.lane == whole[at].lane
+      and vehicle.front == whole[at].front
+      and vehicle.rear == whole[at].rear
+      and every group in vehicle.load { whole[at].load.has(group) }
+  }
+
+  claim are_loads_allowed(partial, rules) and is_segregated(partial, rules)
 }
