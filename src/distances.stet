@@ -148,22 +148,7 @@ fn search(layout: Layout, items: [Item], others: Index, rules: [Rule]) -> List<T
 
   reach = furthest_reach(rules)
   var found = List<TooClose>()
-  for at, item in items {
-    invariant every pair in found {
-      any rule in rules { pair.breaks(rule, layout.vehicles, layout.widths) }
-    }
-
-    invariant every a in items[..at] {
-      every b in others.items {
-        every rule in rules {
-          if is_breach(layout, a, b, rule) { is_listed(found, a.id, b.id, rule.line) }
-        }
-      }
-    }
-
-    found += search_around(layout, item, reach, others, rules)
-  }
-
+  for item in items { found += search_around(layout, item, reach, others, rules) }
   found
 }
 
@@ -222,17 +207,11 @@ fn search_around(
     every rule in rules {
       if is_breach(layout, a, b, rule) { b.area.overlaps(surroundings) }
     }
-  } by {
-    gaps_between_areas(a, b, layout.vehicles, layout.widths)
   }
 
   var found = List<TooClose>()
   near = others.overlapping(surroundings)
   for at, other in near {
-    invariant every pair in found {
-      any rule in rules { pair.breaks(rule, layout.vehicles, layout.widths) }
-    }
-
     invariant every b in near[..at] {
       every rule in rules {
         if is_breach(layout, a, b, rule) { is_listed(found, a.id, b.id, rule.line) }
@@ -259,7 +238,6 @@ fn earliest_breach(layout: Layout, a: Item, b: Item, rules: [Rule]) -> TooClose?
 
   if a.id == b.id { return none }
   proof gaps_between_areas(a, b, layout.vehicles, layout.widths)
-  proof gaps_between_areas(b, a, layout.vehicles, layout.widths)
   along = max(max(a.area.front, b.area.front) - min(a.area.rear, b.area.rear), 0)
   across = max(max(a.area.left, b.area.left) - min(a.area.right, b.area.right), 0)
   rule = try rules

@@ -66,13 +66,7 @@ pub fn Layout.new(vehicles: [Vehicle], widths: [Length]) -> Layout {
   claim result.vehicles == vehicles and result.widths == widths
 
   var carriers = Map<Text, Index>()
-  lists = carriers_by_group(vehicles, widths)
-  for group, items in lists {
-    invariant every done, index in carriers { are_carriers(index.items, done, vehicles, widths) }
-
-    carriers[group] = Index(items)
-  }
-
+  for group, items in carriers_by_group(vehicles, widths) { carriers[group] = Index(items) }
   Layout { vehicles: proof_only(vehicles), widths: proof_only(widths), carriers }
 }
 
@@ -133,11 +127,6 @@ fn lane_edges(widths: [Length]) -> List<i128> {
     and every lane, edge in result { edge == width_up_to(lane, widths) }
 
   var edges: List<i128> = [0]
-  for lane, width in widths {
-    invariant edges.size == lane + 1 and every i, edge in edges { edge == width_up_to(i, widths) }
-
-    edges.push(edges[lane] + width.units)
-  }
-
+  for lane, width in widths { edges.push(edges[lane] + width.units) }
   edges
 }

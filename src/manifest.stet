@@ -164,7 +164,6 @@ pub fn resolve(draft: Draft) -> Manifest fails Rejected {
   problems = bad_names(draft)
   if not problems.is_empty() { fail Rejected.in_line_order(problems) }
 
-  prove has_good_names(draft)
   prove every entry in draft.vehicles { not has_bad_name(draft, entry.line) }
   prove every rule in draft.rules { not has_bad_name(draft, rule.line) }
   prove every lane in draft.lanes { not has_bad_name(draft, lane.line) }
@@ -290,12 +289,7 @@ fn repeats_in_loads(entries: [Entry]) -> List<Problem> {
   }
 
   var problems = List<Problem>()
-  for at, entry in entries {
-    invariant every place: Int? {
-      blames(problems, place)
-        == any done in entries[..at] { place == done.line and has_repeat(done.load) }
-    }
-
+  for entry in entries {
     problems += repeated(entry.load).map(group => Problem {
       line: entry.line,
       message: "the cargo group \"{group}\" is written more than once in this load",
@@ -364,11 +358,6 @@ fn repeats(kind: Str, declarations: [Declaration]) -> List<Problem> {
     invariant every i in 0..at { first_lines.has(names.key(declarations[i].name)) }
     invariant every seen, _ in first_lines {
       any i in 0..at { names.key(declarations[i].name) == seen }
-    }
-
-    invariant every place: Int? {
-      blames(problems, place)
-        == any i in 0..at { place == declarations[i].line and is_repeat(declarations, i) }
     }
 
     key = names.key(declaration.name)

@@ -86,19 +86,8 @@ pub fn find_clashes(deck: Deck, segregation: Table) -> List<Clash> {
 
   claim has_no_pair_twice(result)
 
-  found = find_by_any_rule(deck, segregation)
-  prove every a in found {
-    every b in found {
-      if a.places() == b.places() { a.first == b.first and a.second == b.second }
-    }
-  }
-
-  kept = earliest_of_each_pair(found)
+  kept = earliest_of_each_pair(find_by_any_rule(deck, segregation))
   prove every clash in kept { clash.is_among(deck.vehicles, segregation) }
-  prove every rule in segregation.rules {
-    has_all(kept, rule, deck.vehicles, segregation.lane_widths)
-  }
-
   kept
 }
 
