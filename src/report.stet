@@ -66,13 +66,17 @@ fn section_text(manifest: Manifest, port: Text, leaving: [Vehicle]) -> Text {
   claim is_section(result, port, leaving, manifest)
 
   var rows = List<List<Text>>()
-  for turn, vehicle in leaving {
-    lane = "lane {manifest.lanes[vehicle.lane].name}"
-    rows.push(["  {turn + 1}.", vehicle.name, lane, distance(vehicle.front), load_text(vehicle)])
-  }
-
+  for turn, vehicle in leaving { rows.push(row_for(turn + 1, vehicle, manifest)) }
   listing = unicode.format_table(rows, columns)
   "{port}: {leaving.size.with_noun("vehicle", "vehicles")}\n{listing}"
+}
+
+fn row_for(number: Int, vehicle: Vehicle, manifest: Manifest) -> List<Text> {
+  proved require vehicle.lane < manifest.lanes.size
+  claim is_row(result, number, vehicle, manifest)
+
+  lane = "lane {manifest.lanes[vehicle.lane].name}"
+  ["  {number}.", vehicle.name, lane, distance(vehicle.front), load_text(vehicle)]
 }
 
 // Whoever reads down the sections meets the whole sequence in order, with no vehicle left out or
