@@ -37,35 +37,70 @@ A manifest is UTF-8 text with one statement on each line.
 |-|-|
 | `port NAME` | The next port of call. |
 | `lane NAME` | The next lane across the deck. It adjoins the one declared before it, so list empty lanes too. |
+| `lane NAME width METRES` | The same, with its width. If any rule has distances, every lane needs one. |
 | `group NAME` | A cargo group in the segregation table. Harmless cargo needs a group too. |
-| `segregate GROUP GROUP` | These two can't be neighbors, either way round. Name one group twice to keep it from itself. |
+| `segregate GROUP GROUP` | A plain rule: these two can't be neighbors. |
+| `segregate GROUP GROUP along METRES across METRES` | These two have to be that far apart along the deck, or else that far apart across it. |
 | `vehicle NAME lane LANE at METRES length METRES to PORT cargo GROUP` | A vehicle. `at` is the distance from the exit to its front. |
+| `vehicle ... cargo GROUP + GROUP` | A vehicle with a mixed load, of any number of groups. Each `+` stands alone. |
 
-- Every lane empties through the same end of the deck. Distances have at most three decimals.
+- Distances have at most three decimals. All but `at` have to be more than 0.
 - Put double quotes around a name that has spaces. Spell each name exactly as it's declared.
 - A line that starts with `#` is a comment, and so is whatever follows a `#` that stands alone.
-- Nothing marks the end of a manifest, so a file that was cut short is judged on what's left.
 - Two vehicles are neighbors if they're in one lane with no vehicle between them, however wide the
   gap, or in adjoining lanes and overlapping by any length.
+- Their gap *along* runs from the rear of the one nearer the exit to the other's front, whatever
+  their lanes, and is 0 if they're partly level. Their gap *across* is the total width of the lanes
+  between theirs. They break a rule with distances just when both gaps are less than the rule's.
+  Vehicles in between never help.
+- A rule works either way round, and may name one group twice to keep it from itself. All the rules
+  on two groups apply, and an error cites the earliest that's broken.
+- Every group of a load counts against other vehicles. Nor may one vehicle carry two different
+  groups that any rule names together.
+
+With `segregate fuel hay along 6 across 3` on line 5, and `segregate paint bleach` on line 7:
+
+    deck:10: Tanker (fuel) is 2 m along and 0 m across from Bales (hay, line 9), but line 5 needs 6 m along or 3 m across
+    deck:11: Lorry (paint + bleach) carries groups that line 7 segregates
+
+## Limits
+
+- Nothing marks the end of a manifest, so a file that was cut short is judged on what's left. It can
+  pass if a rule, a vehicle or part of a load was lost.
+- A plain rule ignores gaps. Two vehicles in a lane are neighbors at any distance, until another
+  stands between them. Use a rule with distances to give metres.
+- A plain rule ignores corners. Vehicles in adjoining lanes that only meet corner to corner aren't
+  neighbors.
+- There's one exit end. Every lane empties through it, at every port.
+- A second call at a port needs its own name, such as `Coll` and `"Coll (return)"`.
+- Letters or dashes that only look alike make different names. If `fuel` and a `fuel` with a
+  Cyrillic letter are both declared, a rule about one doesn't cover the other.
+- A sound deck of 200,000 vehicles takes about a second. Every forbidden pair gets an error, so a
+  deck with millions of them takes far longer, and about 1 GB of memory for each million.
 
 ## What's proved, and what's only tested
 
 A manifest is *sound* if every line can be read, it has a port and a lane, no name is undeclared or
-declared twice, and no vehicle overlaps another, is trapped or has a forbidden neighbor.
+declared twice, no load repeats a group, and every lane has a width if any rule has distances. Also,
+no vehicle overlaps another, is trapped or carries a forbidden load, and no two break a rule.
 
 Proved, for any input, starting from its bytes:
 
 - **A manifest passes if it's sound, and only then.** A plan that passes still has no forbidden
-  neighbors after the unloading at any port.
+  pair after the unloading at any port.
+- **No two vehicles of a plan that passes are closer than a rule allows,** from any point on one to
+  any point on the other, whatever lies between them.
+- **Every group of a load counts,** against other vehicles and within its own. Adding a group to a
+  load never mends a forbidden pair or load.
 - **No line is skipped or misread.** Each port, lane, group, rule and vehicle reaches the checks as
   its line gives it, with distances exact to the millimetre. [src/grammar.stet](src/grammar.stet)
   states what a line means.
 - **The printed sequence has every vehicle once, under its own port,** with the ports in calling
   order. No vehicle comes before one that stands ahead of it in its lane.
 - **Every error is on a line that's at fault,** unless it's about a missing port or lane. Each line
-  that can't be read gets an error. If all can be read, so does each line with a bad name. An error
-  about two vehicles gives the other's line, and for neighbors, the line of a rule that forbids
-  them.
+  that can't be read gets an error. If all can be read, so does each line with a bad name, a
+  repeated group or a missing width. An error about two vehicles gives the other's line. One about a
+  forbidden pair or load gives the line of the earliest rule that it breaks.
 - **The exit code follows the verdict.** It's 1 just when the manifest is rejected. Apart from
   `--help`, it's 0 just when the sequence was written, and nothing else goes to standard output.
 - **It can't crash on a panic, or loop forever on a manifest,** though it can run out of memory.
@@ -77,12 +112,14 @@ The proofs stop at these, which are only tested:
   only tested.
 - Which characters count as control characters or as invisible, and which names read the same. The
   proofs use the same answers as the code does.
-- The rest of each error's wording, including the line in "already declared on line N", the errors'
-  order, and printing them to standard error as `FILE:LINE: message`.
-- That every overlap, trap and forbidden pair is reported as NOTES.md says, and only once. The proof
-  is that there's at least one error, and that each is real.
+- The rest of each error's wording, including the line in "already declared on line N" and how the
+  gaps are written, the errors' order, and printing them to standard error as `FILE:LINE: message`.
+- That every overlap, trap, forbidden load and forbidden pair is reported as NOTES.md says, and only
+  once. The proof is that there's at least one error, and that each is real.
+- How long it takes.
 - The order of the lanes at a port, the command line, opening the file, and exit codes 2 and 3.
 
 The tests compare whole answers, apart from their padding, with those of a separate model. Its
 random manifests have distances in millimetres, awkward, undeclared and repeated names, and varied
-spacing, quotes and comments. A script runs the built program on 200,000 vehicles.
+spacing, quotes and comments. It tries every rule on every two vehicles. Scripts run the built
+program on decks of 200,000 vehicles, including very short ones and very narrow lanes.
