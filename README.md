@@ -91,7 +91,7 @@ Proved, for any input, starting from its bytes:
 - **No two vehicles of a plan that passes are closer than a rule allows,** from any point on one to
   any point on the other, whatever lies between them.
 - **Every group of a load counts,** against other vehicles and within its own. Adding a group to a
-  load never mends a forbidden pair or load.
+  load never gets a plan passed that had a forbidden pair or load.
 - **No line is skipped or misread.** Each port, lane, group, rule and vehicle reaches the checks as
   its line gives it, with distances exact to the millimetre. [src/grammar.stet](src/grammar.stet)
   states what a line means.
