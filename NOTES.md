@@ -2,7 +2,11 @@
 
 ## Open questions about the spec
 
-None. The owner has settled the six that were here, and README.md gives them as limits.
+- **What should happen when an urgent vehicle is parked behind others for the same port?** It's meant
+  to go to the head of the sequence, but it can't drive through them, and rule 5 forbids telling it
+  to. Nor can the manifest be rejected, by rule 6. So the vehicles ahead of it in its lane go just
+  before it, and it leaves as early as it can. Nothing on the sheet says why they're there. Should
+  the officer be told, or should such a plan be rejected?
 
 ## Rules that must always hold
 
@@ -19,6 +23,10 @@ None. The owner has settled the six that were here, and README.md gives them as 
 8. A manifest never passes if two vehicles are closer than the table allows, however many vehicles
    or lanes lie between them.
 9. Every group of a mixed load counts, against other vehicles and within its own.
+10. An urgent vehicle is listed once, at its own port.
+11. A misspelled name on an `urgent` line never passes unnoticed.
+12. A manifest with no `urgent` line keeps the verdict and the sequence that it had before there was
+    such a statement.
 
 ## Other rules that a user would notice
 
@@ -44,7 +52,13 @@ None. The owner has settled the six that were here, and README.md gives them as 
   `"B AB 12"` and `"BA B 12"` are two names.
 - A name needs a character that can be seen, whether or not it's in quotes. A tab inside quotes is
   read as a space.
-- A `segregate` line may be repeated.
+- A `segregate` line may be repeated. So may an `urgent` line, and the earliest counts. If no vehicle
+  has its name, each of the lines gets an error.
+- At a port, the urgent vehicles take turns in the order of their `urgent` lines. Each comes just
+  after whatever is still ahead of it in its lane, even a vehicle that's less urgent. So a more
+  pressing one that's blocked still leaves before a less pressing one that's free in another lane.
+- Being urgent excuses a vehicle from no rule. It can still be trapped, and it never leaves at an
+  earlier port.
 - Only the order of the ports and of the lanes affects the verdict. Statements may be mixed, and a
   name may be used above its declaration.
 - A manifest needs a port and a lane, but may have no vehicles.
