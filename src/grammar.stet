@@ -29,6 +29,7 @@ pub spec fn is_statement(words: [List<u8>]) -> Bool {
   words.size == 0
     or (words.size == 2 and (words[0] == "port" or words[0] == "lane" or words[0] == "group"))
     or (words.size == 4 and words[0] == "lane" and words[2] == "width" and is_length(words[3]))
+    or (words.size == 2 and words[0] == "urgent")
     or (words.size == 3 and words[0] == "segregate")
     or (is_distance_form(words) and is_length(words[4]) and is_length(words[6]))
     or (is_vehicle_form(words) and is_extent(words[5], words[7]))

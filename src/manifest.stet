@@ -36,11 +36,18 @@ pub spec fn all_groups_declared(draft: Draft) -> Bool {
     )
 }
 
-// True if the line names a port, a lane or a group that's never declared.
+// True if the line names a port, a lane, a group or a vehicle that's never declared.
 spec fn uses_undeclared(draft: Draft, line: Int) -> Bool {
   draft.vehicles.any(entry => entry.line == line and not declares(draft.ports, entry.port))
     or draft.vehicles.any(entry => entry.line == line and not declares(draft.lanes, entry.lane))
     or uses_undeclared_group(draft, line)
+    or uses_undeclared_vehicle(draft, line)
+}
+
+spec fn uses_undeclared_vehicle(draft: Draft, line: Int) -> Bool {
+  any urgent in draft.urgent {
+    urgent.line == line and every entry in draft.vehicles { entry.name != urgent.name }
+  }
 }
 
 spec fn uses_undeclared_group(draft: Draft, line: Int) -> Bool {
@@ -190,6 +197,22 @@ fn undeclared_names(draft: Draft) -> List<Problem> {
   undeclared("port", ports, draft.vehicles.map(entry => (entry.port, entry.line)))
     + undeclared("lane", lanes, draft.vehicles.map(entry => (entry.lane, entry.line)))
     + undeclared_groups(draft)
+    + undeclared_vehicles(draft)
+}
+
+fn undeclared_vehicles(draft: Draft) -> List<Problem> {
+  claim every place: Int? {
+    blames(result, place) == (place is some(line) and uses_undeclared_vehicle(draft, line))
+  }
+
+  // Most manifests have no use for an index of all their vehicles.
+  if draft.urgent.is_empty() { return [] }
+  vehicles = index_by_name(vehicle_declarations(draft))
+  undeclared("vehicle", vehicles, draft.urgent.map(urgent => (urgent.name, urgent.line)))
+}
+
+fn vehicle_declarations(draft: Draft) -> List<Declaration> {
+  draft.vehicles.map(entry => Declaration { name: entry.name, line: entry.line })
 }
 
 fn vehicles_of(draft: Draft) -> List<Vehicle> {
@@ -338,12 +361,11 @@ fn bad_declarations(draft: Draft) -> List<Problem> {
     problems.push(Problem { line: none, message: "no lane is declared" })
   }
 
-  vehicles = draft.vehicles.map(entry => Declaration { name: entry.name, line: entry.line })
   problems
     + repeats("port", draft.ports)
     + repeats("lane", draft.lanes)
     + repeats("cargo group", draft.groups)
-    + repeats("vehicle", vehicles)
+    + repeats("vehicle", vehicle_declarations(draft))
 }
 
 // Names that read the same count as repeats. If `Fuel` and `fuel` could both be declared, a rule

@@ -46,6 +46,23 @@ test "a rule that names one undeclared group twice gets one error" {
   expect errors("{header}segregate feul feul") == [`6: the cargo group "feul" is never declared`]
 }
 
+test "an urgent line may be repeated, above or below its vehicle's" {
+  vehicle = "vehicle Vet lane A at 0 length 5 to Coll cargo hay"
+  expect errors("urgent Vet\n{header}{vehicle}\nurgent Vet").is_empty()
+}
+
+test "each urgent line has to spell a vehicle's name exactly" {
+  name = each("vet", "Vet ", "Vet\u{200b}", "Ve", "Coll", "A", "hay")
+  vehicle = "vehicle Vet lane A at 0 length 5 to Coll cargo hay"
+  message = "the vehicle \"{name}\" is never declared"
+  expect errors("{header}urgent \"{name}\"\n{vehicle}\nurgent Vet\nurgent \"{name}\"")
+    == ["6: {message}", "9: {message}"]
+}
+
+test "an urgent line is checked even if the deck is empty" {
+  expect errors("{header}urgent Vet") == [`6: the vehicle "Vet" is never declared`]
+}
+
 test "no name is declared twice, even in another case" {
   vehicle = "vehicle V lane A at 0 length 5 to Coll cargo hay"
   expect errors("{header}group HAY\nlane B\nport Coll\n{vehicle}\n{vehicle}") == [

@@ -28,6 +28,7 @@ pub data Draft {
   groups: List<Declaration> = [],
   rules: List<Rule> = [],
   vehicles: List<Entry> = [],
+  urgent: List<Declaration> = [],  // Each declares that the vehicle it names is urgent.
 }
 
 table Keyword | form: Str               | extra: Str? {
@@ -36,6 +37,7 @@ table Keyword | form: Str               | extra: Str? {
   group       | "group NAME"            | none
   segregate   | "segregate GROUP GROUP" | "along METRES across METRES"
   vehicle     | "vehicle NAME lane LANE at METRES length METRES to PORT cargo GROUP" | "+ GROUP"
+  urgent      | "urgent NAME"           | none
 }
 
 // True if the draft has one item for each statement, in order, which says what its line says.
@@ -48,6 +50,7 @@ spec fn Draft.has_lines_up_to(self, lines: [List<u8>], last: Int) -> Bool {
   are_declared(@ports, "port", lines, last)
     and are_declared(@lanes, "lane", lines, last)
     and are_declared(@groups, "group", lines, last)
+    and are_declared(@urgent, "urgent", lines, last)
     and @rules.map(rule => rule.line) == lines_with("segregate", lines, last)
     and (every rule in @rules { is_on_its_line(rule, lines) })
     and @vehicles.map(entry => entry.line) == lines_with("vehicle", lines, last)
@@ -151,13 +154,14 @@ fn Draft.add(edit self, statement: [Text], line: Int) fails Unreadable {
       (front, rear) = read_extent(position, length)
       @vehicles.push(Entry { name, line, lane, front, rear, port, load })
     }
+    ["urgent", name] => @urgent.push(Declaration { name, line })
     [keyword, ..] => fail Unreadable { message: expected_form(keyword) }
   }
 }
 
 fn expected_form(word: Str) -> Text {
   keyword = Keyword.from_name(word)
-    else return "expected port, lane, group, segregate or vehicle, but found \"{word}\""
+    else return "expected port, lane, group, segregate, vehicle or urgent, but found \"{word}\""
   form = "expected `{keyword.form}`, with quotes around any name that has spaces"
   if keyword.extra is some(extra) { "{form}, and `{extra}` may follow" } else { form }
 }

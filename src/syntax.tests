@@ -40,7 +40,7 @@ test "a file from Windows reads the same" {
 test "every line that can't be read is reported" {
   hint = "with quotes around any name that has spaces"
   expect errors("prot Coll\nlane A\nport Port Ellen\nsegregate a b c\ngroup \"hay") == [
-    "1: expected port, lane, group, segregate or vehicle, but found \"prot\"",
+    "1: expected port, lane, group, segregate, vehicle or urgent, but found \"prot\"",
     "3: expected `port NAME`, {hint}",
     "4: expected `segregate GROUP GROUP`, {hint}, and `along METRES across METRES` may follow",
     "5: a quote isn't closed",
@@ -82,6 +82,13 @@ test "a rule gives both distances or neither, and each is written like a length"
   ]
   rest = each("along 6", "across 3", "across 3 along 6", "along 6 across", "along 6 across 3 m")
   expect errors("segregate a b {rest}") is [only] and only.starts_with("1: expected `segregate")
+}
+
+test "an urgent line has exactly one name" {
+  expect parse("urgent Vet\nurgent \"Fire 1\" # hurry").urgent
+    == [Declaration { name: "Vet", line: 1 }, Declaration { name: "Fire 1", line: 2 }]
+  expect errors(each("urgent", "urgent # Vet", "urgent Doctor Vet", "urgent Vet width 3"))
+    == ["1: expected `urgent NAME`, with quotes around any name that has spaces"]
 }
 
 fn load_of(cargo: Str) -> List<Text> {
