@@ -11,6 +11,7 @@ pub data Manifest {
   lanes: List<Declaration>,
   rules: Table,
   vehicles: List<Vehicle>,
+  urgent: List<Text>,  // The name on each `urgent` line, in line order.
 }
 
 pub spec fn Manifest.has_places_for(self, vehicles: [Vehicle]) -> Bool {
@@ -143,12 +144,13 @@ spec fn stands_for(vehicle: Vehicle, entry: Entry, draft: Draft) -> Bool {
     and is_declared_at(draft.ports, vehicle.port, entry.port)
 }
 
-// True if no vehicle or rule was lost, added or changed on its way from the draft.
+// True if no vehicle, rule or urgent name was lost, added or changed on its way from the draft.
 pub spec fn Manifest.is_true_to(self, draft: Draft) -> Bool {
   @ports == draft.ports
     and @lanes == draft.lanes
     and @rules.rules == draft.rules
     and are_widths_of(@rules.lane_widths, draft)
+    and @urgent == draft.urgent.map(urgent => urgent.name)
     and @vehicles.size == draft.vehicles.size
     and every at in 0..@vehicles.size { stands_for(@vehicles[at], draft.vehicles[at], draft) }
 }
@@ -175,7 +177,8 @@ pub fn resolve(draft: Draft) -> Manifest fails Rejected {
   prove every rule in draft.rules { not has_bad_name(draft, rule.line) }
   prove every lane in draft.lanes { not has_bad_name(draft, lane.line) }
   rules = Table { rules: draft.rules, lane_widths: lane_widths(draft) }
-  Manifest { ports: draft.ports, lanes: draft.lanes, rules, vehicles: vehicles_of(draft) }
+  urgent = draft.urgent.map(declaration => declaration.name)
+  Manifest { ports: draft.ports, lanes: draft.lanes, rules, vehicles: vehicles_of(draft), urgent }
 }
 
 fn bad_names(draft: Draft) -> List<Problem> {

@@ -72,7 +72,7 @@ fn approve(draft: Draft) -> Approved fails Rejected {
   }
 
   resolved = manifest.resolve(draft)
-  sequence = unloading.sequence(resolved.vehicles, resolved.rules) catch e {
+  sequence = unloading.sequence(resolved.vehicles, resolved.rules, resolved.urgent) catch e {
     fail Rejected.in_line_order(e.faults.map(fault => report.describe(resolved, fault)))
   }
 

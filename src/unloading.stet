@@ -5,6 +5,7 @@ import ./loads { BadLoad, carries_both }
 import ./rulebook { Rule, Table }
 import ./segregation { Clash, breaks }
 import ./trapping { Trap, traps }
+import ./urgency
 
 pub type Fault = collision(Collision) | trap(Trap) | load(BadLoad) | clash(Clash)
 
@@ -55,8 +56,9 @@ pub spec fn can_be_driven(sequence: [Vehicle]) -> Bool {
   }
 }
 
-// At each port the lanes take turns in the order they were declared, each from its exit.
-pub fn sequence(vehicles: [Vehicle], rules: Table) -> List<Vehicle> fails Unsafe {
+// At each port the vehicles named in `urgent` leave as soon as they can, in that order. Then the
+// lanes take turns in the order they were declared, each from its exit.
+pub fn sequence(vehicles: [Vehicle], rules: Table, urgent: [Text]) -> List<Vehicle> fails Unsafe {
   proved require has_widths_for(rules, vehicles)
   claim succeeds == is_safe(vehicles, rules)
   claim if succeeds { is_permutation(result, vehicles) and can_be_driven(result) }
@@ -71,7 +73,7 @@ pub fn sequence(vehicles: [Vehicle], rules: Table) -> List<Vehicle> fails Unsafe
 
   faults = find_faults(deck, rules)
   if not faults.is_empty() { fail Unsafe { faults } }
-  deck.vehicles.sorted_by(vehicle => (vehicle.port, vehicle.lane, vehicle.front))
+  urgency.in_turn(deck, urgent)
 }
 
 fn find_faults(deck: Deck, rules: Table) -> List<Fault> {

@@ -6,7 +6,7 @@ fn fuel_and_hay() -> Table {
 }
 
 fn faults_of(vehicles: [Vehicle]) -> List<Fault> {
-  _ = sequence(vehicles, fuel_and_hay()) catch e { return e.faults }
+  _ = sequence(vehicles, fuel_and_hay(), []) catch e { return e.faults }
   []
 }
 
@@ -18,7 +18,7 @@ test "vehicles leave port by port, then lane by lane, then from the exit" {
     vehicle("d", 1, 5, 9, port: 1),
     vehicle("a", 0, 3, 8, port: 0),
   ]
-  expect sequence(vehicles, fuel_and_hay()).map(each => each.name) == ["a", "b", "c", "d", "e"]
+  expect sequence(vehicles, fuel_and_hay(), []).map(each => each.name) == ["a", "b", "c", "d", "e"]
 }
 
 test "one fault doesn't hide another" {
