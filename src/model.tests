@@ -6,7 +6,7 @@ import ./review
 // These look like keywords, comments, numbers or each other, or they need quotes.
 const names: List<Text> = ["port", "lane", "cargo", "segregate", "#", "#2", "a # b", "4.5", "1."]
   + ["Tiree", "Tire", "Castle Bay", "Tórshavn", "Torshavn", "干草", "it's", `a\b`, `{n}`]
-  + ["+", "a+b", "a + b", "width", "along"]
+  + ["+", "a+b", "a + b", "width", "along", "urgent"]
 
 const lane_count = 4  // So that there can be two lanes between a pair.
 
@@ -90,12 +90,13 @@ fn random_plan(edit rng: random.Rng) -> Plan {
   plan
 }
 
-type Kind = blank | port | lane | group | rule | vehicle
+type Kind = blank | port | lane | group | rule | vehicle | urgent
 
 // Mixes the kinds of statement, but keeps each kind in order. One plan in four gets bad names.
 fn Plan.write_statements(edit self, edit rng: random.Rng) {
   var kinds = List<Kind>()
-  counts = [rng.below(4), 3, lane_count, 4, @rules.size, @vehicles.size]
+  urgent_lines = if @vehicles.is_empty() or rng.below(3) == 0 { 0 } else { rng.between(1, 6) }
+  counts = [rng.below(4), 3, lane_count, 4, @rules.size, @vehicles.size, urgent_lines]
   for kind in Kind.all { kinds.grow_by(counts[Int(kind)], kind) }
   rng.shuffle(edit kinds)
 
@@ -133,6 +134,7 @@ fn Plan.write_statements(edit self, edit rng: random.Rng) {
           + ["cargo", @groups[v.load[0]]]
           + v.load[1..].flat_map(group => ["+", @groups[group]])
       }
+      :urgent => ["urgent", @vehicles[rng.below(@vehicles.size)].name]
     }
 
     if is_sloppy { misspell(edit words, edit rng) }
@@ -146,6 +148,7 @@ fn Plan.write_statements(edit self, edit rng: random.Rng) {
 fn mentions(words: [Text]) -> List<(Int, Text)> {
   match words {
     ["segregate", ..] => [(1, "group"), (2, "group")]
+    ["urgent", ..] => [(1, "vehicle")]
     ["vehicle", ..] => {
       var found: List<(Int, Text)> = [(3, "lane"), (9, "port")]
       for at in 11..words.size by 2 { found.push((at, "group")) }
@@ -164,7 +167,8 @@ fn misspell(edit words: List<Text>, edit rng: random.Rng) {
   }
 }
 
-// Copies a line to the end, maybe in capitals. That's only harmless for a rule or a blank line.
+// Copies a line to the end, maybe in capitals. That's only harmless for a rule, a blank line or an
+// exact copy of an urgent line.
 fn Plan.repeat_a_line(edit self, edit rng: random.Rng) {
   original = 1 + rng.below(@statements.size)
   var words = @statements[original - 1]
@@ -226,7 +230,7 @@ fn Plan.check_names(self, edit errors: Errors) {
       }
     }
 
-    if words is [keyword, name, ..] and keyword != "segregate" {
+    if words is [keyword, name, ..] and keyword != "segregate" and keyword != "urgent" {
       first = @statements[..index].find_where(
         other => other.first() == keyword and other[1].equals_no_case_ascii(name)
       )
@@ -291,13 +295,12 @@ fn extent(v: Parked) -> Text { "{metres(v.at)} m to {metres(v.end)} m" }
 fn Plan.sail(self, edit errors: Errors) -> List<Text> {
   var queues = List.filled_by(lane_count, lane => @queue(lane)), log = List<Text>()
   for port, name in @ports {
-    var rows = List<Text>()
+    var leaving = List<Parked>()
     for edit queue in queues {
       var last_to_drive: Parked? = none
       while queue.size > 0 and queue[0].port <= port {
         v = queue.remove(0)
-        place = "lane {@lanes[v.lane]} {metres(v.at)} m"
-        rows.push("{rows.size + 1}. {v.name} {place} {@cargo(v)}")
+        leaving.push(v)
         if v.port == port {
           last_to_drive = v
         } else {
@@ -309,11 +312,28 @@ fn Plan.sail(self, edit errors: Errors) -> List<Text> {
     }
 
     if port > 0 { log.push("") }
-    log.push("{name}: {rows.size} {if rows.size == 1 { "vehicle" } else { "vehicles" }}")
-    log.append(rows)
+    log.push("{name}: {leaving.size} {if leaving.size == 1 { "vehicle" } else { "vehicles" }}")
+    for turn, v in @urgent_first(leaving) {
+      log.push("{turn + 1}. {v.name} lane {@lanes[v.lane]} {metres(v.at)} m {@cargo(v)}")
+    }
   }
 
   log
+}
+
+// The officer reads down the urgent lines, and waves each one's lane on until that vehicle is off.
+fn Plan.urgent_first(self, take waiting: List<Parked>) -> List<Parked> {
+  var gone = List<Parked>()
+  for words in @statements {
+    ["urgent", name] = words else continue
+    lane = waiting.first_where(v => v.name == name)?.lane else continue
+    while waiting.any(v => v.name == name) {
+      next = waiting.find_where(v => v.lane == lane) else panic("it's still in its lane")
+      gone.push(waiting.remove(next))
+    }
+  }
+
+  gone + waiting
 }
 
 fn Apart.is_about(self, v: Parked, other: Parked) -> Bool {
@@ -423,4 +443,23 @@ test "the random plans reach every kind of verdict" {
   }
 
   expect verdicts.count(verdict => verdict.count("overlaps") > 1) >= 20
+}
+
+test "the random plans often have urgent vehicles that are misspelled, free or blocked" {
+  var rng = random.new(1), misspelled = 0, free = 0, blocked = 0
+  for _ in 0..500 {
+    plan = random_plan(edit rng)
+    verdict = expected_verdict(plan)
+    if verdict.any(line => line.contains(": the vehicle") and line.ends_with("never declared")) {
+      misspelled += 1
+    }
+
+    if not verdict.any(line => line.starts_with("1. ")) { continue }
+    for v in plan.vehicles.filter(v => plan.statements.has(["urgent", v.name])) {
+      is_first = plan.queue(v.lane).first_where(other => other.port == v.port) == v
+      if is_first { free += 1 } else { blocked += 1 }
+    }
+  }
+
+  expect misspelled >= 20 and free >= 20 and blocked >= 20
 }
