@@ -28,3 +28,19 @@ timeout 60 "$PROGRAM" trapped > out 2> err || code=$?
 test "$code" = 1
 test ! -s out
 test "$(grep -c 'is trapped behind V[0-3]-0 ' err)" = 199996
+
+# Every vehicle is urgent, and the rearmost are the most pressing. So at each port, the first urgent
+# line of each lane takes the whole lane off, starting with the last lane.
+for port in 'int(row / 50)' 0; do
+  manifest "$port" > urgent
+  awk 'BEGIN {
+    for (row = 49999; row >= 0; row--)
+      for (lane = 3; lane >= 0; lane--) print "urgent V" lane "-" row
+  }' >> urgent
+  awk 'BEGIN {
+    for (lane = 3; lane >= 0; lane--)
+      for (row = 0; row < 50000; row++) print ('"$port"'), "V" lane "-" row
+  }' | sort -s -n -k 1,1 > expected
+  timeout 60 "$PROGRAM" urgent > out
+  awk '/^P/ { port = substr($1, 2) + 0 } / lane L/ { print port, $2 }' out | cmp expected -
+done
