@@ -1,11 +1,12 @@
 // Takes a manifest from its bytes to its verdict, and uses no ports.
 import ./deck { Vehicle }
-import ./grammar { lines_of, unreadable_lines }
+import ./grammar { lines_of, lines_with, unreadable_lines, words_on }
 import ./manifest { Manifest, all_groups_declared, has_bad_name, has_good_names }
 import ./problems { Problem, Rejected, blames }
 import ./report { is_printout, points_to }
 import ./syntax { Draft }
 import ./unloading { Fault, can_be_driven, is_real, is_safe }
+import ./urgency { is_in_turn }
 
 data Approved { manifest: Manifest, sequence: List<Vehicle> }
 
@@ -25,6 +26,7 @@ spec fn Approved.is_right_for(self, draft: Draft) -> Bool {
     and is_safe(@manifest.vehicles, @manifest.rules)
     and is_permutation(@sequence, @manifest.vehicles)
     and can_be_driven(@sequence)
+    and is_in_turn(@sequence, @manifest.urgent)
     and @manifest.has_places_for(@sequence)
 }
 
@@ -79,6 +81,26 @@ fn approve(draft: Draft) -> Approved fails Rejected {
   Approved { manifest: resolved, sequence }
 }
 
+// The harm would be an ambulance that waits its usual turn because of a typing slip. A manifest
+// only passes with good names, and then each urgent line's is on a vehicle's line too, byte for
+// byte.
+pub proof fn no_urgent_name_is_misspelled(input: [u8], draft: Draft, line: Int) {
+  spec lines = lines_of(input)
+
+  require draft.is_read_from(input), has_good_names(draft)
+  require lines_with("urgent", lines, lines.size).has(line)
+
+  claim words_on(lines, line) is some([_, name])
+    and any other in lines_with("vehicle", lines, lines.size) {
+      words_on(lines, other) is some([_, declared, ..]) and declared == name
+    }
+
+  prove not has_bad_name(draft, line)
+  urgent = draft.urgent.first_where(urgent => urgent.line == line) else return
+  entry = draft.vehicles.first_where(entry => entry.name == urgent.name) else return
+  prove lines_with("vehicle", lines, lines.size).has(entry.line)
+}
+
 // The claims above speak of some draft and some manifest. There's no choice of either, so a text
 // can't be sound by one reading and unsound by another.
 pub proof fn a_text_has_one_draft(input: [u8], a: Draft, b: Draft) {
@@ -88,7 +110,7 @@ pub proof fn a_text_has_one_draft(input: [u8], a: Draft, b: Draft) {
 
 pub proof fn a_draft_has_one_plan(draft: Draft, a: Manifest, b: Manifest) {
   require has_good_names(draft), a.is_true_to(draft), b.is_true_to(draft)
-  claim a.vehicles == b.vehicles
+  claim a.vehicles == b.vehicles and a.urgent == b.urgent
   claim is_safe(a.vehicles, a.rules) == is_safe(b.vehicles, b.rules)
 
   manifest.good_names_are_distinct(draft)

@@ -5,7 +5,7 @@ import ./loads { BadLoad, carries_both }
 import ./rulebook { Rule, Table }
 import ./segregation { Clash, breaks }
 import ./trapping { Trap, traps }
-import ./urgency
+import ./urgency { is_in_turn }
 
 pub type Fault = collision(Collision) | trap(Trap) | load(BadLoad) | clash(Clash)
 
@@ -18,7 +18,7 @@ pub spec fn is_safe(vehicles: [Vehicle], rules: Table) -> Bool {
     and is_segregated(vehicles, rules)
 }
 
-spec fn none_trapped(vehicles: [Vehicle]) -> Bool {
+pub spec fn none_trapped(vehicles: [Vehicle]) -> Bool {
   every a in vehicles {
     every b in vehicles { not traps(a, b) }
   }
@@ -62,6 +62,7 @@ pub fn sequence(vehicles: [Vehicle], rules: Table, urgent: [Text]) -> List<Vehic
   proved require has_widths_for(rules, vehicles)
   claim succeeds == is_safe(vehicles, rules)
   claim if succeeds { is_permutation(result, vehicles) and can_be_driven(result) }
+  claim if succeeds { is_in_turn(result, urgent) }
   claim if fails Unsafe { faults: reported } {
     not reported.is_empty() and every fault in reported { is_real(fault, vehicles, rules) }
   }
