@@ -2,7 +2,7 @@
 // another, so each takes along those that are ahead of it in its lane.
 //
 // `urgent` has the names of the urgent vehicles, most pressing first.
-import ./deck { Deck, Vehicle, is_ahead }
+import ./deck { Deck, Metres, Vehicle, is_ahead, none_collide }
 import ./unloading { can_be_driven, none_trapped }
 
 // True if `other` can't be off at their port until `vehicle` is.
@@ -46,54 +46,42 @@ pub fn in_turn(take deck: Deck, urgent: [Text]) -> List<Vehicle> {
     return deck.vehicles.sorted_by(vehicle => (vehicle.port, vehicle.lane, vehicle.front))
   }
 
-  vehicles = deck.vehicles
   ranks = rank_vehicles(deck, urgent)
-  var turns = List.filled_by(vehicles.size, at => at)
-  spec unsorted = turns
-  turns.sort_by(at => (vehicles[at].port, ranks[at], at))
-  sequence = turns.map(at => vehicles[at])
-  proof permutation_map(turns, unsorted, at => vehicles[at])
-  prove unsorted.map(at => vehicles[at]) == vehicles
-  prove is_permutation(sequence, vehicles)
-  prove every later in 0..turns.size {
-    every turn in 0..later { turns[turn] != turns[later] }
-  }
-
-  prove every later in 0..turns.size {
-    every turn in 0..later {
-      sequence[turn].port <= sequence[later].port
-        and not is_ahead(sequence[later], sequence[turn])
-        and if sequence[turn].port == sequence[later].port {
-          may_go_before(sequence[turn], sequence[later], urgent, sequence)
-        }
-    }
-  } by {
-    ranks_give_turns(deck, ranks, urgent, sequence, turns[turn], turns[later])
-  }
-
-  sequence
+  var turns = List<Ranked>()
+  for at, vehicle in deck.vehicles { turns.push(Ranked { vehicle, rank: ranks[at] }) }
+  spec ranked = turns
+  prove ranked.map(each => each.vehicle) == deck.vehicles
+  turns.sort_by(each => each.key())
+  proof ranks_give_turns(deck, urgent, ranked, turns)
+  turns.map(each => each.vehicle)
 }
 
-proof fn ranks_give_turns(
-  deck: Deck,
-  ranks: [Size],
-  urgent: [Text],
-  sequence: [Vehicle],
-  i: Int,
-  j: Int,
-) {
-  spec vehicles = deck.vehicles
+data Ranked { vehicle: Vehicle, rank: Size }
 
-  require 0 <= i < vehicles.size, 0 <= j < vehicles.size, ranks.size == vehicles.size
-  require is_permutation(sequence, vehicles), none_trapped(vehicles)
-  require is_rank_of(ranks[i], vehicles[i], urgent, vehicles)
-  require is_rank_of(ranks[j], vehicles[j], urgent, vehicles)
-  require (vehicles[i].port, ranks[i], i) < (vehicles[j].port, ranks[j], j)
+fn Ranked.key(self) -> (Size, Size, Size, Metres) {
+  (@vehicle.port, @rank, @vehicle.lane, @vehicle.front)
+}
 
-  claim not is_ahead(vehicles[j], vehicles[i])
-  claim if vehicles[i].port == vehicles[j].port {
-    may_go_before(vehicles[i], vehicles[j], urgent, sequence)
+proof fn ranks_give_turns(deck: Deck, urgent: [Text], ranked: [Ranked], turns: [Ranked]) {
+  spec sequence = turns.map(each => each.vehicle)
+
+  require none_trapped(deck.vehicles), ranked.map(each => each.vehicle) == deck.vehicles
+  require every each in ranked { is_rank_of(each.rank, each.vehicle, urgent, deck.vehicles) }
+  require is_permutation(turns, ranked)
+  require every j in 0..turns.size {
+    every i in 0..j { turns[i].key() <= turns[j].key() }
   }
+
+  claim is_permutation(sequence, deck.vehicles)
+  claim can_be_driven(sequence)
+  claim is_in_turn(sequence, urgent)
+
+  permutation_map(turns, ranked, each => each.vehicle)
+  prove is_permutation(sequence, deck.vehicles)
+  prove none_collide(deck.vehicles)
+  prove none_collide(sequence)
+  prove every each in turns { is_rank_of(each.rank, each.vehicle, urgent, sequence) }
+  prove none_trapped(sequence)
 }
 
 // A vehicle's rank is the first place in `urgent` that has its name, or the name of one that's
