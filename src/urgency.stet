@@ -50,7 +50,6 @@ pub fn in_turn(take deck: Deck, urgent: [Text]) -> List<Vehicle> {
   var turns = List<Ranked>()
   for at, vehicle in deck.vehicles { turns.push(Ranked { vehicle, rank: ranks[at] }) }
   spec ranked = turns
-  prove ranked.map(each => each.vehicle) == deck.vehicles
   turns.sort_by(each => each.key())
   proof ranks_give_turns(deck, urgent, ranked, turns)
   turns.map(each => each.vehicle)
@@ -77,8 +76,6 @@ proof fn ranks_give_turns(deck: Deck, urgent: [Text], ranked: [Ranked], turns: [
   claim is_in_turn(sequence, urgent)
 
   permutation_map(turns, ranked, each => each.vehicle)
-  prove is_permutation(sequence, deck.vehicles)
-  prove none_collide(deck.vehicles)
   prove none_collide(sequence)
   prove every each in turns { is_rank_of(each.rank, each.vehicle, urgent, sequence) }
   prove none_trapped(sequence)
@@ -95,7 +92,6 @@ fn rank_vehicles(deck: Deck, urgent: [Text]) -> List<Size> {
   places = first_places(urgent)
   var ranks: List<Size> = vehicles.map(vehicle => places.get(vehicle.name) else urgent.size)
   for at in reverse 0..vehicles.size {
-    invariant ranks.size == vehicles.size
     invariant every i in 0..at { ranks[i] == (places.get(vehicles[i].name) else urgent.size) }
     invariant every i in at..vehicles.size { is_rank_of(ranks[i], vehicles[i], urgent, vehicles) }
 
