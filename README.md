@@ -16,8 +16,9 @@ plan that traps a vehicle or puts incompatible cargo together, and says which li
     Castle Bay: 1 vehicle
       1.  Camper  lane A  14.5 m  cars
 
-At each port the lanes unload in the order they're declared, each starting from the exit. To build a
-copy to install, run `stet release -o out/deckcheck`.
+At each port any [urgent vehicles](#urgent-vehicles) go first. Then the lanes unload in the order
+they're declared, each starting from the exit. To build a copy to install, run
+`stet release -o out/deckcheck`.
 
 Give `-` to read standard input. Here the tanker is moved up beside the sheep:
 
@@ -43,6 +44,7 @@ A manifest is UTF-8 text with one statement on each line.
 | `segregate GROUP GROUP along METRES across METRES` | These two have to be that far apart along the deck, or else that far apart across it. |
 | `vehicle NAME lane LANE at METRES length METRES to PORT cargo GROUP` | A vehicle. `at` is the distance from the exit to its front. |
 | `vehicle ... cargo GROUP + GROUP` | A vehicle with a mixed load, of any number of groups. Each `+` stands alone. |
+| `urgent NAME` | This vehicle leaves first at its port, or as soon as its lane is clear. |
 
 - Distances have at most three decimals. All but `at` have to be more than 0.
 - Put double quotes around a name that has spaces. Spell each name exactly as it's declared.
@@ -62,6 +64,22 @@ With `segregate fuel hay along 6 across 3` on line 5, and `segregate paint bleac
 
     deck:10: Tanker (fuel) is 2 m along and 0 m across from Bales (hay, line 9), but line 5 needs 6 m along or 3 m across
     deck:11: Lorry (paint + bleach) carries groups that line 7 segregates
+
+### Urgent vehicles
+
+At each port, the urgent vehicles that leave there go to the head of the sequence, whatever their
+lanes. They go in the order of their `urgent` lines, so write the most pressing first. A line may
+stand above or below its vehicle's. It may be repeated, and the earliest counts. A name that no
+vehicle has, spelled exactly, is an error. Being urgent excuses a vehicle from no rule.
+
+**A vehicle can't drive through another,** so any that are parked ahead of an urgent one in its lane
+are listed just before it, urgent or not. With `urgent Ambulance`:
+
+    Coll: 4 vehicles
+      1.  Bus        lane B   0 m  cars
+      2.  Ambulance  lane B  13 m  cars
+      3.  Post       lane A   0 m  cars
+      4.  Taxi       lane B  20 m  cars
 
 ## Limits
 
@@ -92,11 +110,15 @@ Proved, for any input, starting from its bytes:
   any point on the other, whatever lies between them.
 - **Every group of a load counts,** against other vehicles and within its own. Adding a group to a
   load never gets a plan passed that had a forbidden pair or load.
-- **No line is skipped or misread.** Each port, lane, group, rule and vehicle reaches the checks as
-  its line gives it, with distances exact to the millimetre. [src/grammar.stet](src/grammar.stet)
-  states what a line means.
+- **No line is skipped or misread.** Each port, lane, group, rule, vehicle and urgent name reaches
+  the checks as its line gives it, with distances exact to the millimetre.
+  [src/grammar.stet](src/grammar.stet) states what a line means.
 - **The printed sequence has every vehicle once, under its own port,** with the ports in calling
   order. No vehicle comes before one that stands ahead of it in its lane.
+- **An urgent vehicle waits for nothing needless.** At its port, only more pressing vehicles come
+  before it, and those that stand in their way or in its own. The vehicles that are neither urgent
+  nor in the way of one go lane by lane. With no `urgent` line, that's all of them.
+- **A manifest only passes if each `urgent` line spells a vehicle's name exactly.**
 - **Every error is on a line that's at fault,** unless it's about a missing port or lane. Each line
   that can't be read gets an error. If all can be read, so does each line with a bad name, a
   repeated group or a missing width. An error about two vehicles gives the other's line. One about a
@@ -117,9 +139,10 @@ The proofs stop at these, which are only tested:
 - That every overlap, trap, forbidden load and forbidden pair is reported as NOTES.md says, and only
   once. The proof is that there's at least one error, and that each is real.
 - How long it takes.
-- The order of the lanes at a port, the command line, opening the file, and exit codes 2 and 3.
+- The command line, opening the file, and exit codes 2 and 3.
 
 The tests compare whole answers, apart from their padding, with those of a separate model. Its
-random manifests have distances in millimetres, awkward, undeclared and repeated names, and varied
-spacing, quotes and comments. It tries every rule on every two vehicles. Scripts run the built
-program on decks of 200,000 vehicles, including very short ones and very narrow lanes.
+random manifests have distances in millimetres, awkward, undeclared and repeated names, urgent
+vehicles, and varied spacing, quotes and comments. It tries every rule on every two vehicles.
+Scripts run the built program on decks of 200,000 vehicles, including very short ones, very narrow
+lanes, and decks where every vehicle is urgent.
