@@ -98,46 +98,49 @@ are listed just before it, urgent or not. With `urgent Ambulance`:
 
 ## What's proved, and what's only tested
 
-A manifest is *sound* if every line can be read, it has a port and a lane, no name is undeclared or
-declared twice, no load repeats a group, and every lane has a width if any rule has distances. Also,
-no vehicle overlaps another, is trapped or carries a forbidden load, and no two break a rule.
+A manifest is *sound* if:
 
-Proved, for any input, starting from its bytes:
+- It has a port and a lane, and every line can be read.
+- Every name is declared just once, and no load repeats a group.
+- Every lane has a width, if any rule has distances.
+- No vehicle overlaps another, is trapped or carries a forbidden load, and no two break a rule.
+
+These are proved for any input, apart from the jobs that are listed after them:
 
 - **A manifest passes if it's sound, and only then.** A plan that passes still has no forbidden
   pair after the unloading at any port.
-- **No two vehicles of a plan that passes are closer than a rule allows,** from any point on one to
-  any point on the other, whatever lies between them.
+- **A plan that passes keeps every rule with distances.** Any two vehicles that the rule covers are
+  far enough apart along the deck, or else across it, whatever lies between them.
 - **Every group of a load counts,** against other vehicles and within its own. Adding a group to a
   load never gets a plan passed that had a forbidden pair or load.
 - **No line is skipped or misread.** Each port, lane, group, rule, vehicle and urgent name reaches
   the checks as its line gives it, with distances exact to the millimetre.
   [src/grammar.stet](src/grammar.stet) states what a line means.
-- **The printed sequence has every vehicle once, under its own port,** with the ports in calling
-  order. No vehicle comes before one that stands ahead of it in its lane.
-- **An urgent vehicle waits for nothing needless.** At its port, only more pressing vehicles come
-  before it, and those that stand in their way or in its own. The vehicles that are neither urgent
-  nor in the way of one go lane by lane. With no `urgent` line, that's all of them.
+- **The sequence has every vehicle once, under its own port,** with the ports in calling order. No
+  vehicle comes before one that stands ahead of it in its lane.
+- **An urgent vehicle leaves as early as it can.** At its port, it only waits for more pressing
+  vehicles, and for those parked ahead of them or of it. The rest follow lane by lane. With no
+  `urgent` line, they all go lane by lane.
 - **A manifest only passes if each `urgent` line spells a vehicle's name exactly.**
-- **Every error is on a line that's at fault,** unless it's about a missing port or lane. Each line
-  that can't be read gets an error. If all can be read, so does each line with a bad name, a
-  repeated group or a missing width. An error about two vehicles gives the other's line. One about a
-  forbidden pair or load gives the line of the earliest rule that it breaks.
+- **Every error is on a line that's at fault,** unless it's about a missing port or lane. An error
+  about two vehicles gives the other's line too. One about a forbidden pair or load gives the line
+  of the earliest rule that's broken.
+- **Each line that can't be read gets an error.** Once all can be read, so does each line that uses an
+  undeclared name, declares one again, repeats a group in a load or lacks a width that's needed.
 - **The exit code follows the verdict.** It's 1 just when the manifest is rejected. Apart from
   `--help`, it's 0 just when the sequence was written, and nothing else goes to standard output.
 - **It can't crash on a panic, or loop forever on a manifest,** though it can run out of memory.
 
-The proofs stop at these, which are only tested:
+These jobs are only tested:
 
-- Lining up a port's rows. The proof covers the heading, and the rows that are given to the
-  library's table formatter, whose answer goes under that heading. Writing a distance in a row is
-  only tested.
-- Which characters count as control characters or as invisible, and which names read the same. The
-  proofs use the same answers as the code does.
-- The rest of each error's wording, including the line in "already declared on line N" and how the
-  gaps are written, the errors' order, and printing them to standard error as `FILE:LINE: message`.
-- That every overlap, trap, forbidden load and forbidden pair is reported as NOTES.md says, and only
-  once. The proof is that there's at least one error, and that each is real.
+- Laying out the printed sheet. Each port's heading and rows are proved, but not writing a position
+  in metres, or turning the rows into lines of text.
+- Deciding which characters are control characters or invisible, and which names count as the same.
+- Printing the errors in order, as `FILE:LINE: message`, and the rest of what they say. That
+  includes the other vehicle's name, the size of the gaps, and the line in "already declared on
+  line N".
+- Listing every overlap, trap, forbidden load and forbidden pair, once each, as NOTES.md says. It's
+  proved that a plan with any of them gets at least one error.
 - How long it takes.
 - The command line, opening the file, and exit codes 2 and 3.
 
