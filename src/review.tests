@@ -421,3 +421,58 @@ test "an urgent vehicle is never told to drive through the one ahead of it" {
       "  4.  Taxi       lane B  20 m  cars",
     ]
 }
+
+const plus_inside = "a group's name can't have a + inside it; write a mixed load as GROUP + GROUP"
+
+test "a mixed load can't be declared as one group" {
+  expect errors("""
+    port Coll
+    lane A
+    lane B
+    group hay
+    group fuel
+    group fuel+cars
+    segregate fuel hay
+    vehicle Bales lane A at 0 length 5 to Coll cargo hay
+    vehicle Tanker lane B at 0 length 5 to Coll cargo fuel+cars
+    """)
+    == ["6: {plus_inside}"]
+}
+
+test "a group can't be named to print just like a forbidden load" {
+  expect errors("""
+    port Coll
+    lane A
+    group fuel
+    group hay
+    group "fuel + hay"
+    segregate fuel hay
+    vehicle Lorry lane A at 0 length 12 to Coll cargo "fuel + hay"
+    """)
+    == ["5: {plus_inside}"]
+}
+
+test "a load that's written without its spaces is an undeclared group" {
+  expect verdict(["vehicle Tanker lane A at 0 length 5 to Coll cargo fuel+cars"])
+    == `10: the cargo group "fuel+cars" is never declared`
+}
+
+test "a + may end a group's name or be anywhere in another, and an accent makes a new name" {
+  input = """
+    port Coll
+    lane A+B
+    group F
+    group F+
+    group cars
+    vehicle Car+trailer lane A+B at 0 length 8 to Coll cargo F+ + cars
+    vehicle "BO A 1" lane A+B at 9 length 5 to Coll cargo F
+    vehicle "BÖ A 1" lane A+B at 15 length 5 to Coll cargo cars
+    """
+  expect review(input) == """
+    Coll: 3 vehicles
+      1.  Car+trailer  lane A+B   0 m  F+ + cars
+      2.  BO A 1       lane A+B   9 m  F
+      3.  BÖ A 1       lane A+B  15 m  cars
+
+    """
+}
