@@ -101,6 +101,13 @@ pub proof fn no_urgent_name_is_misspelled(input: [u8], draft: Draft, line: Int) 
   prove lines_with("vehicle", lines, lines.size).has(entry.line)
 }
 
+// Another would be a mixed load that passes as one group, which no rule on its parts covers. Join
+// any two names with a +, with or without spaces, and no manifest that can be read declares that.
+pub proof fn no_mixed_load_is_one_group(input: [u8], draft: Draft, first: [u8], second: [u8]) {
+  require draft.is_read_from(input), first.size > 0, second.size > 0
+  claim every group in draft.groups { group.name.bytes != first + "+" + second }
+}
+
 // The claims above speak of some draft and some manifest. There's no choice of either, so a text
 // can't be sound by one reading and unsound by another.
 pub proof fn a_text_has_one_draft(input: [u8], a: Draft, b: Draft) {
