@@ -26,7 +26,8 @@
 10. An urgent vehicle is listed once, at its own port.
 11. A misspelled name on an `urgent` line never passes unnoticed.
 12. A manifest with no `urgent` line keeps the verdict and the sequence that it had before there was
-    such a statement.
+    such a statement, unless rule 13 refuses it.
+13. A manifest never passes with a mixed load declared as one group, by a `+` inside its name.
 
 ## Other rules that a user would notice
 
@@ -46,7 +47,9 @@
 - A group that's written more than once in a load gets one error for that, and one more if it's
   undeclared.
 - A `+` is a separator only as every second word of a load, where it may be quoted like any keyword.
-  So `+`, `a+b` and `"a + b"` can each still name one group.
+  So `cargo a+b` and `cargo "a + b"` each name one group, and are told that it's never declared.
+- Every character of a group's name counts in deciding whether a `+` is inside it, even a space or
+  one that can't be seen. So `group "F+ "` is refused.
 - Two ports, lanes, groups or vehicles can't share a name, even if they differ in case, in how an
   accent or a space was typed, or by invisible characters. Where a space stands does count, so
   `"B AB 12"` and `"BA B 12"` are two names.

@@ -48,6 +48,8 @@ A manifest is UTF-8 text with one statement on each line.
 
 - Distances have at most three decimals. All but `at` have to be more than 0.
 - Put double quotes around a name that has spaces. Spell each name exactly as it's declared.
+- A group's name can't have a `+` inside it, as `fuel+cars` does, since that reads as a mixed load.
+  It may start or end with one, as `F+` does. Other names may have a `+` anywhere.
 - A line that starts with `#` is a comment, and so is whatever follows a `#` that stands alone.
 - Two vehicles are neighbors if they're in one lane with no vehicle between them, however wide the
   gap, or in adjoining lanes and overlapping by any length.
@@ -113,6 +115,8 @@ These are proved for any input, apart from the jobs that are listed after them:
   far enough apart along the deck, or else across it, whatever lies between them.
 - **Every group of a load counts,** against other vehicles and within its own. Adding a group to a
   load never gets a plan passed that had a forbidden pair or load.
+- **A mixed load can't be declared as one group.** No manifest passes with a `+` inside a group's
+  name.
 - **No line is skipped or misread.** Each port, lane, group, rule, vehicle and urgent name reaches
   the checks as its line gives it, with distances exact to the millimetre.
   [src/grammar.stet](src/grammar.stet) states what a line means.

@@ -27,12 +27,18 @@ pub spec fn unreadable_lines(lines: [List<u8>], last: Int) -> List<Int> {
 // A blank line or a comment has no words.
 pub spec fn is_statement(words: [List<u8>]) -> Bool {
   words.size == 0
-    or (words.size == 2 and (words[0] == "port" or words[0] == "lane" or words[0] == "group"))
+    or (words.size == 2 and (words[0] == "port" or words[0] == "lane"))
+    or (words.size == 2 and words[0] == "group" and is_group_name(words[1]))
     or (words.size == 4 and words[0] == "lane" and words[2] == "width" and is_length(words[3]))
     or (words.size == 2 and words[0] == "urgent")
     or (words.size == 3 and words[0] == "segregate")
     or (is_distance_form(words) and is_length(words[4]) and is_length(words[6]))
     or (is_vehicle_form(words) and is_extent(words[5], words[7]))
+}
+
+// A + may only be its first character or its last.
+pub spec fn is_group_name(word: [u8]) -> Bool {
+  every at in 1..word.size - 1 { word[at] != '+' }
 }
 
 pub spec fn is_distance_form(words: [List<u8>]) -> Bool {
@@ -50,7 +56,7 @@ pub spec fn is_vehicle_form(words: [List<u8>]) -> Bool {
     and is_load(words[11..])
 }
 
-// Any word can name a group, even a +, so only its place makes it a separator.
+// A + on its own can name a group, so only its place makes it a separator.
 pub spec fn is_load(words: [List<u8>]) -> Bool {
   words.size % 2 == 1 and every at, word in words { at % 2 == 0 or word == "+" }
 }

@@ -6,7 +6,7 @@ import ./review
 // These look like keywords, comments, numbers or each other, or they need quotes.
 const names: List<Text> = ["port", "lane", "cargo", "segregate", "#", "#2", "a # b", "4.5", "1."]
   + ["Tiree", "Tire", "Castle Bay", "Tórshavn", "Torshavn", "干草", "it's", `a\b`, `{n}`]
-  + ["+", "a+b", "a + b", "width", "along", "urgent"]
+  + ["+", "F+", "a+b", "a + b", "width", "along", "urgent"]
 
 const lane_count = 4  // So that there can be two lanes between a pair.
 
@@ -50,10 +50,12 @@ fn random_load(edit rng: random.Rng) -> List<Int> {
 fn Plan.cargo(self, v: Parked) -> Text { v.load.map(group => @groups[group]).join(" + ") }
 
 fn random_plan(edit rng: random.Rng) -> Plan {
+  // A group that's named like a mixed load hides every other fault, so most plans have none.
+  group_names = if rng.below(4) == 0 { names } else { names.filter(name => not looks_mixed(name)) }
   var plan = Plan {
     ports: rng.sample(names, 3),
     lanes: rng.sample(names, lane_count),
-    groups: rng.sample(names, 4),
+    groups: rng.sample(group_names, 4),
   }
 
   for _ in plan.lanes {
@@ -215,6 +217,17 @@ fn manifest_text(plan: Plan, edit rng: random.Rng) -> Text {
 
 // Each error is a line and a message.
 type Errors = List<(Int, Text)>
+
+fn looks_mixed(name: Str) -> Bool { name.trim_prefix("+").trim_suffix("+").has('+') }
+
+fn Plan.check_lines(self, edit errors: Errors) {
+  for index, words in @statements {
+    if words is ["group", name] and looks_mixed(name) {
+      message = "a group's name can't have a + inside it; write a mixed load as GROUP + GROUP"
+      errors.push((index + 1, message))
+    }
+  }
+}
 
 fn Plan.check_names(self, edit errors: Errors) {
   for index, words in @statements {
@@ -399,6 +412,8 @@ fn shown(errors: Errors) -> List<Text> {
 
 fn expected_verdict(plan: Plan) -> List<Text> {
   var errors = Errors()
+  plan.check_lines(edit errors)
+  if not errors.is_empty() { return shown(errors) }
   plan.check_names(edit errors)
   plan.check_widths(edit errors)
   if not errors.is_empty() { return shown(errors) }
@@ -437,7 +452,7 @@ test "the random plans reach every kind of verdict" {
 
   for kind in [
     "vehicles", "never declared", "already declared", "overlaps", "trapped", "nose", "alongside",
-    "more than once", "carries", "needs a width", "along or",
+    "more than once", "carries", "needs a width", "along or", "+ inside",
   ] {
     expect verdicts.count(verdict => verdict.contains(kind)) >= 20
   }

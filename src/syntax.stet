@@ -1,8 +1,8 @@
 // Reads a manifest's lines into a Draft, whose names haven't been looked up yet.
 import ./deck { Length, Metres }
 import ./grammar {
-  is_distance_form, is_extent, is_length, is_load, is_statement, is_vehicle_form, lines_of,
-  lines_with, millimetres, unreadable_lines, words_on,
+  is_distance_form, is_extent, is_group_name, is_length, is_load, is_statement, is_vehicle_form,
+  lines_of, lines_with, millimetres, unreadable_lines, words_on,
 }
 import ./problems { Problem, Rejected }
 import ./rulebook { Distances, Rule }
@@ -139,7 +139,10 @@ fn Draft.add(edit self, statement: [Text], line: Int) fails Unreadable {
     ["lane", name] => @lanes.push(Declaration { name, line })
     ["lane", name, "width", width] =>
       @lanes.push(Declaration { name, line, width: read_length("width", width) })
-    ["group", name] => @groups.push(Declaration { name, line })
+    ["group", name] => {
+      check_group_name(name)
+      @groups.push(Declaration { name, line })
+    }
     ["segregate", first, second] => @rules.push(Rule { first, second, line })
     ["segregate", first, second, "along", along, "across", across] => {
       distances = Distances {
@@ -164,6 +167,17 @@ fn expected_form(word: Str) -> Text {
     else return "expected port, lane, group, segregate, vehicle or urgent, but found \"{word}\""
   form = "expected `{keyword.form}`, with quotes around any name that has spaces"
   if keyword.extra is some(extra) { "{form}, and `{extra}` may follow" } else { form }
+}
+
+// A group that's named like a mixed load would escape the rules on its parts.
+fn check_group_name(name: [u8]) fails Unreadable {
+  claim succeeds == is_group_name(name)
+
+  if name.size > 2 and name[1..name.size - 1].has('+') {
+    fail Unreadable {
+      message: "a group's name can't have a + inside it; write a mixed load as GROUP + GROUP",
+    }
+  }
 }
 
 fn read_load(cargo: [Text]) -> List<Text>? {

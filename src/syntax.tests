@@ -103,6 +103,17 @@ test "a load's groups are read in order, and only a + between two of them separa
   expect load_of("+ + hay") == ["+", "hay"]
 }
 
+test "only a group's name can't have a + inside it" {
+  name = each("a+b", "a + b", "+++", "+a+b+", "é+é", "F+ ", " +F")
+  expect errors("port \"{name}\"\nlane \"{name}\"\ngroup \"{name}\"")
+    == ["3: a group's name can't have a + inside it; write a mixed load as GROUP + GROUP"]
+}
+
+test "a group's name may start or end with a +" {
+  name = each("+", "++", "F+", "+F", "+é+", "+ +")
+  expect parse("group \"{name}\"").groups == [Declaration { name, line: 1 }]
+}
+
 test "a distance is never rounded or guessed" {
   word = each("-1", "+1", "1e3", "4,5", "4m", "1.2.3", ".", "0.0001", "99999999999999999999")
   advice = "\"{word}\": write metres to at most 3 decimals, as in 16.5"
