@@ -476,3 +476,34 @@ test "a + may end a group's name or be anywhere in another, and an accent makes 
 
     """
 }
+
+test "a group that's declared again in Turkish capitals, or with a blank, doesn't escape its rule" {
+  (first, second) = each(("yanıcı", "YANICI"), ("içki", "İçki"), ("fuel", "fuel\u{2800}"))
+  expect errors("""
+    port Coll
+    lane A
+    lane B
+    group hay
+    group {first}
+    group {second}
+    segregate {first} hay
+    vehicle Bales lane A at 0 length 5 to Coll cargo hay
+    vehicle Tanker lane B at 0 length 5 to Coll cargo {second}
+    """)
+    == ["6: the cargo group \"{second}\" is already declared on line 5"]
+}
+
+test "a port can't be declared again without its Turkish capital" {
+  expect errors("port İzmir\nport izmir\nlane A")
+    == [`2: the port "izmir" is already declared on line 1`]
+}
+
+test "the sequence never lists a vehicle that's named with a blank Braille pattern" {
+  expect errors("""
+    port Coll
+    lane A
+    group cars
+    vehicle \u{2800} lane A at 0 length 5 to Coll cargo cars
+    """)
+    == ["4: a word has only invisible characters, such as U+2800"]
+}
