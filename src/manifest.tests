@@ -88,13 +88,19 @@ fn char_with(property: Str, edit rng: random.Rng) -> Char {
   if char.is_unsafe_to_print() { char_with(property, edit rng) } else { char }
 }
 
-// Types the name in any case, with any run of spaces for a space, and invisible characters
-// anywhere.
+// Types the name in any case, with any of the four i's for an i, any run of blanks for a space, and
+// invisible characters anywhere.
 fn retyped(name: Str, edit rng: random.Rng) -> Text {
   var typed = ""
   for char in (if rng.chance(0.5) { name } else { unicode.nfd(" {name} ") }).chars {
     if char == ' ' {
-      for _ in 0..rng.between(1, 2) { typed.push_char(char_with("White_Space", edit rng)) }
+      for _ in 0..rng.between(1, 2) {
+        typed.push_char(
+          if rng.chance(0.2) { '\u{2800}' } else { char_with("White_Space", edit rng) }
+        )
+      }
+    } else if char == 'i' {
+      typed += ["i", "ı", "I", "İ"][rng.below(4)]
     } else {
       typed.push_char(if rng.chance(0.2) { unicode.upper_char(char) } else { char })
     }
@@ -104,12 +110,13 @@ fn retyped(name: Str, edit rng: random.Rng) -> Text {
     }
   }
 
-  typed
+  if rng.chance(0.5) { typed } else { unicode.nfd(typed) }
 }
 
 // Some of these differ only by an accent, or by where a space is.
 const readings: List<Text> = [
-  "fuel", "fuel oil", "fueloil", "B AB 12", "BA B 12", "é", "e", "干 草",
+  "fuel", "fuel oil", "fueloil", "B AB 12", "BA B 12", "é", "e", "ė", "干 草", "sir", "sír", "sịr",
+  "sị́r", "siṙ",
 ]
 
 test "two names are repeats just when they read the same, however they're typed" (seed: u64) {
@@ -132,6 +139,37 @@ test "two names are repeats just when they read the same, however they're typed"
       }
     }
   }
+}
+
+// Nobody has to think of a letter for this to try it.
+test "every letter is a repeat of its capital and its small letter" {
+  ranges = unicode.category_ranges(each("Ll", "Lu", "Lt")) else panic("Unicode has that category")
+  for range in ranges.chunks(2) {
+    for code in range[0]..=range[1] {
+      letter = Char.of(u32(code)) else panic("it's a character")
+      for other in [unicode.upper_char(letter), unicode.lower_char(letter)] {
+        expect errors("{header}group x{letter}\ngroup x{other}")
+          == ["7: the cargo group \"x{other}\" is already declared on line 6"]
+      }
+    }
+  }
+}
+
+test "an accent other than an i's own dot makes a new name, as does punctuation" {
+  (first, second) = each(
+    ("BO", "BÖ"),
+    ("καύσιμα", "ΚΑΥΣΙΜΑ"),
+    ("fuel", "fuel,"),
+    ("í", "í\u{307}"),
+    ("fuel", "fuel\u{2801}"),
+  )
+  expect errors("{header}group {first}\ngroup {second}").is_empty()
+}
+
+test "a name is used just as it's declared, even with another i or a blank" {
+  name = each("sir", "SIR", "sır\u{2800}")
+  expect errors("{header}group sır\nsegregate {name} hay")
+    == ["7: the cargo group \"{name}\" is never declared"]
 }
 
 test "a rule may be repeated, and different kinds of thing may share a name" {

@@ -9,6 +9,10 @@ test "words are separated by any run of spaces and tabs" {
   expect shown("  port \t Tórshavn ") == "port|Tórshavn"
 }
 
+test "other blanks don't separate words" {
+  expect shown("port a\u{a0}b c\u{2800}d") == "port|a\u{a0}b|c\u{2800}d"
+}
+
 test "quotes keep spaces and comment marks in a name" {
   expect shown(`port "Port Ellen" "# 2"`) == "port|Port Ellen|# 2"
 }
@@ -30,7 +34,7 @@ test "stray quotes are refused" {
 
 // The grammar and the reader both ask the library which characters can't be seen.
 test "a word needs a character that can be seen, whether or not it's in quotes" {
-  code = each(0xa0, 0xad, 0x2003, 0x200b, 0x2060, 0x3000, 0x3164, 0xfe0f, 0xfeff, 0xe0020)
+  code = each(0xa0, 0xad, 0x2003, 0x200b, 0x2060, 0x2800, 0x3000, 0x3164, 0xfe0f, 0xfeff, 0xe0020)
   char = Char.of(u32(code)) else panic("each of those is a character")
   line = each("{char}", "port {char}", "port \" {char} \"", "port Oban {char}{char}")
   expect shown(line)
