@@ -26,8 +26,12 @@
 10. An urgent vehicle is listed once, at its own port.
 11. A misspelled name on an `urgent` line never passes unnoticed.
 12. A manifest with no `urgent` line keeps the verdict and the sequence that it had before there was
-    such a statement, unless rule 13 refuses it.
+    such a statement, unless rule 13, 14 or 15 refuses it.
 13. A manifest never passes with a mixed load declared as one group, by a `+` inside its name.
+14. A manifest never passes with a name declared twice. Two names are the same if they differ only
+    in case, in how an accent or a space was typed, or by invisible characters. `i`, `ı`, `I` and
+    `İ` are one letter, and U+2800, the blank Braille pattern, is a space.
+15. A manifest never passes with a name that has only spaces and invisible characters.
 
 ## Other rules that a user would notice
 
@@ -50,10 +54,10 @@
   So `cargo a+b` and `cargo "a + b"` each name one group, and are told that it's never declared.
 - Every character of a group's name counts in deciding whether a `+` is inside it, even a space or
   one that can't be seen. So `group "F+ "` is refused.
-- Two ports, lanes, groups or vehicles can't share a name, even if they differ in case, in how an
-  accent or a space was typed, or by invisible characters. Where a space stands does count, so
-  `"B AB 12"` and `"BA B 12"` are two names.
-- A name needs a character that can be seen, whether or not it's in quotes. A tab inside quotes is
+- Rule 14 is about two ports, two lanes, two groups or two vehicles. Where a space stands does count,
+  so `"B AB 12"` and `"BA B 12"` are two names. A dot that's typed as an accent on any `i` doesn't,
+  since that's how `İ` is typed in two parts.
+- Only an ordinary space or a tab separates a line's words, so U+2800 doesn't. A tab inside quotes is
   read as a space.
 - A `segregate` line may be repeated. So may an `urgent` line, and the earliest counts. If no vehicle
   has its name, each of the lines gets an error.

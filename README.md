@@ -93,6 +93,10 @@ are listed just before it, urgent or not. With `urgent Ambulance`:
   neighbors.
 - There's one exit end. Every lane empties through it, at every port.
 - A second call at a port needs its own name, such as `Coll` and `"Coll (return)"`.
+- A name can't be declared again in another case, or with other blanks or invisible characters. For
+  that, `i`, `ı`, `I` and `İ` are one letter, so `sır` and `sir` clash. But other accents and
+  punctuation count, so `BO` and `BÖ` are two names, as are `καύσιμα` and `ΚΑΥΣΙΜΑ`. If both are
+  declared as groups, a rule about one doesn't cover the other.
 - Letters or dashes that only look alike make different names. If `fuel` and a `fuel` with a
   Cyrillic letter are both declared, a rule about one doesn't cover the other.
 - A sound deck of 200,000 vehicles takes about a second. Every forbidden pair gets an error, so a

@@ -113,10 +113,10 @@ pub spec fn word_at_start(text: [u8]) -> (List<u8>, Int)? {
   }
 }
 
-// True if the word has a character that a reader can see.
+// True if the word has a character that a reader can see. U+2800 is the blank Braille pattern.
 pub spec fn is_visible(word: [u8]) -> Bool {
   word.size <= Size.max_items() and word.utf8() is some(text) and any char in text.chars {
-    not char.is_space() and not unicode.is_default_ignorable(char)
+    not char.is_space() and char != '\u{2800}' and not unicode.is_default_ignorable(char)
   }
 }
 

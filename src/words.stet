@@ -1,6 +1,7 @@
 // Splits one line of a manifest into words.
 import unicode
 import ./grammar { is_printable, is_visible, word_at_start, words_in, words_of }
+import ./names
 
 pub data Unreadable { message: Text }
 
@@ -89,7 +90,7 @@ fn first_word(text: Str) -> (Str, Str) fails Unreadable {
 fn check_visible(word: Str) fails Unreadable {
   claim succeeds == is_visible(word)
 
-  if word.chars.any(char => not char.is_space() and not unicode.is_default_ignorable(char)) {
+  if word.chars.any(char => not names.is_blank(char) and not unicode.is_default_ignorable(char)) {
     return
   }
 
