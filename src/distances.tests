@@ -64,3 +64,15 @@ test "the widths may add up to more than any one measure can be" {
   expect too_close(vehicles, [apart("fuel", "hay", most, most)], [most, most, most, 1, most])
     == ["fuel hay 9223372036854773.807 1.000 line 7"]
 }
+
+test "a pair is found once, however many rules it breaks" {
+  a = Vehicle { ..vehicle("a", 0, 0, 5), load: ["a0", "a1"] }
+  b = Vehicle { ..vehicle("b", 1, 0, 5), load: ["b0", "b1"] }
+  rules = [
+    apart("a1", "b0", 48, 48, line: 1),
+    apart("a0", "b0", 48, 48, line: 2),
+    apart("a0", "b1", 48, 48, line: 3),
+    apart("b1", "a1", 48, 48, line: 4),
+  ]
+  expect too_close([a, b], rules) == ["a b 0.000 0.000 line 1"]
+}

@@ -507,3 +507,26 @@ test "the sequence never lists a vehicle that's named with a blank Braille patte
     """)
     == ["4: a word has only invisible characters, such as U+2800"]
 }
+
+test "two mixed loads that break two rules get one error, for the earlier" {
+  expect errors("""
+    port Coll
+    lane A width 3
+    lane B width 3
+    lane C width 3
+    group fuel
+    group paint
+    group hay
+    group wool
+    segregate fuel hay along 48 across 3
+    segregate fuel hay along 3 across 48
+    segregate wool paint along 6 across 6
+    segregate fuel wool along 48 across 48
+    vehicle Bales lane A at 0 length 5 to Coll cargo hay + wool
+    vehicle Tanker lane C at 8 length 5 to Coll cargo fuel + paint
+    """)
+    == [
+      "14: Tanker (fuel + paint) is 3 m along and 3 m across from Bales (hay + wool, line 13), "
+        + "but line 11 needs 6 m along or 6 m across",
+    ]
+}
