@@ -63,7 +63,6 @@ pub spec fn lists_all(
   }
 }
 
-// A pair may be listed more than once, if it breaks several rules or both carry both groups.
 pub fn find_too_close(deck: Deck, segregation: Table) -> List<TooClose> {
   proved require has_widths_for(segregation, deck.vehicles)
   spec widths = segregation.lane_widths
@@ -72,6 +71,13 @@ pub fn find_too_close(deck: Deck, segregation: Table) -> List<TooClose> {
   }
 
   claim every rule in segregation.rules { lists_all(result, rule, deck.vehicles, widths) }
+
+  // However many rules a pair breaks, it takes the memory of one.
+  claim every j in 0..result.size {
+    every i in 0..j {
+      result[i].first != result[j].first or result[i].second != result[j].second
+    }
+  }
 
   var found = List<TooClose>()
   rules = segregation.rules.filter(rule => rule.distances is not none)
