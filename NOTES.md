@@ -32,6 +32,7 @@
     in case, in how an accent or a space was typed, or by invisible characters. `i`, `ı`, `I` and
     `İ` are one letter, and U+2800, the blank Braille pattern, is a space.
 15. A manifest never passes with a name that has only spaces and invisible characters.
+16. Every forbidden pair gets exactly one error, citing the earliest rule that it breaks.
 
 ## Other rules that a user would notice
 
@@ -41,9 +42,9 @@
 - A vehicle gets one error if its front is on deck that another in its lane already covers. It names
   the one that reaches furthest back. Of two at the same position, the later line is blamed.
 - A trapped vehicle gets one error. It names the nearest of the vehicles ahead that stay longest.
-- A forbidden pair gets one error, however many rules it breaks, on the line of the vehicle in the
-  later lane, or in one lane, the one behind. A forbidden load gets one, on its vehicle's line.
-  Each cites the earliest rule that's broken, and a pair's is worded as that kind of rule is.
+- A forbidden pair's error is on the line of the vehicle in the later lane, or in one lane, the one
+  behind, and is worded as the kind of rule that it cites. A forbidden load gets one error, on its
+  vehicle's line, which also cites the earliest rule that's broken.
 - On one line, a trap comes first, then a forbidden load, then pairs in the vehicle's own lane, and
   then those in earlier lanes. Pairs go lane by lane, from the exit.
 - If any rule has distances, each lane without a width gets an error, even if it's empty or at the

@@ -63,6 +63,37 @@ pub spec fn lists_all(
   }
 }
 
+// Keeps just the earliest rule that each pair has been found to break. `places` says where two
+// vehicles are in `pairs`.
+type Findings { pairs: List<TooClose>, places: Map<(Size, Size), Size> }
+  claim every at, pair in @pairs { @places.get((pair.first, pair.second)) == at }
+  claim every ids, at in @places {
+    at < @pairs.size and (@pairs[at].first, @pairs[at].second) == ids
+  }
+
+fn Findings.new() -> Findings { Findings { pairs: [], places: Map() } }
+
+fn Findings.add_all(edit self, pairs: [TooClose]) {
+  claim every pair in @pairs { (old @pairs).has(pair) or pairs.has(pair) }
+  claim every pair in old @pairs { has_as_early(@pairs, pair) }
+  claim every pair in pairs { has_as_early(@pairs, pair) }
+
+  for pair in pairs {
+    if @places.get((pair.first, pair.second)) is some(at) {
+      if pair.rule_line < @pairs[at].rule_line { @pairs[at] = pair }
+    } else {
+      @places[(pair.first, pair.second)] = @pairs.size
+      @pairs.push(pair)
+    }
+  }
+}
+
+spec fn has_as_early(pairs: [TooClose], pair: TooClose) -> Bool {
+  any kept in pairs {
+    kept.first == pair.first and kept.second == pair.second and kept.rule_line <= pair.rule_line
+  }
+}
+
 pub fn find_too_close(deck: Deck, segregation: Table) -> List<TooClose> {
   proved require has_widths_for(segregation, deck.vehicles)
   spec widths = segregation.lane_widths
@@ -79,25 +110,25 @@ pub fn find_too_close(deck: Deck, segregation: Table) -> List<TooClose> {
     }
   }
 
-  var found = List<TooClose>()
   rules = segregation.rules.filter(rule => rule.distances is not none)
-  if rules.is_empty() { return found }
+  if rules.is_empty() { return [] }
 
   layout = Layout(deck.vehicles, segregation.lane_widths)
   by_groups = rules.group_by(rule => (rule.first, rule.second)).entry_list()
+  var found = Findings()
   for at, entry in by_groups {
-    invariant every pair in found {
+    invariant every pair in found.pairs {
       any rule in segregation.rules { pair.breaks(rule, deck.vehicles, widths) }
     }
 
     invariant every done in by_groups[..at] {
-      every rule in done.value { lists_all(found, rule, deck.vehicles, widths) }
+      every rule in done.value { lists_all(found.pairs, rule, deck.vehicles, widths) }
     }
 
-    found += search_groups(layout, entry.key.0, entry.key.1, entry.value)
+    found.add_all(search_groups(layout, entry.key.0, entry.key.1, entry.value))
   }
 
-  found
+  take found.pairs
 }
 
 // The rules all name the same two groups, so one search at their furthest reach serves them all.
