@@ -3,14 +3,18 @@
 pub type Metres = Decimal(3)
 pub type Length = Metres where it > 0
 
+// A vehicle's cargo groups, as they were written. Each fault has copies of its vehicles, so they
+// share their loads.
+pub type Load = Frozen<List<Text>>
+
 pub data Vehicle {
   name: Text,
   line: Int,      // The line of the manifest that lists it.
   lane: Size,     // Lanes are numbered across the deck, so n adjoins n + 1.
   front: Metres,  // Both ends are measured from the exit, so the front is the nearer.
   rear: Metres,
-  port: Size,        // Ports are numbered in calling order.
-  load: List<Text>,  // Its cargo groups, as they were written.
+  port: Size,  // Ports are numbered in calling order.
+  load: Load,
 } where front < rear
 
 pub spec fn is_ahead(a: Vehicle, b: Vehicle) -> Bool { a.lane == b.lane and a.front < b.front }

@@ -66,8 +66,8 @@ test "the widths may add up to more than any one measure can be" {
 }
 
 test "a pair is found once, however many rules it breaks" {
-  a = Vehicle { ..vehicle("a", 0, 0, 5), load: ["a0", "a1"] }
-  b = Vehicle { ..vehicle("b", 1, 0, 5), load: ["b0", "b1"] }
+  a = Vehicle { ..vehicle("a", 0, 0, 5), load: Frozen.of(["a0", "a1"]) }
+  b = Vehicle { ..vehicle("b", 1, 0, 5), load: Frozen.of(["b0", "b1"]) }
   rules = [
     apart("a1", "b0", 48, 48, line: 1),
     apart("a0", "b0", 48, 48, line: 2),

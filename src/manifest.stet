@@ -137,7 +137,7 @@ spec fn are_distinct(declarations: [Declaration]) -> Bool {
 spec fn stands_for(vehicle: Vehicle, entry: Entry, draft: Draft) -> Bool {
   vehicle.name == entry.name
     and vehicle.line == entry.line
-    and vehicle.load == entry.load
+    and vehicle.load.value == entry.load
     and vehicle.front == entry.front
     and vehicle.rear == entry.rear
     and is_declared_at(draft.lanes, vehicle.lane, entry.lane)
@@ -235,7 +235,7 @@ fn vehicles_of(draft: Draft) -> List<Vehicle> {
     front: entry.front,
     rear: entry.rear,
     port: ports.get(entry.port) else panic("every port is declared"),
-    load: entry.load,
+    load: Frozen.of(entry.load),
   })
 }
 

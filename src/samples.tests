@@ -9,5 +9,5 @@ pub fn vehicle(
   port: Size = 0,
   group: Str = "general",
 ) -> Vehicle {
-  Vehicle { name, line: 1, lane, front, rear, port, load: [group] }
+  Vehicle { name, line: 1, lane, front, rear, port, load: Frozen.of([group]) }
 }
