@@ -263,6 +263,10 @@ fn search_around(
 
 fn earliest_breach(layout: Layout, a: Item, b: Item, rules: [Rule]) -> TooClose? {
   proved require are_covered(layout, a, b, rules)
+
+  // A search only brings up vehicles that are too close, so a sound deck has no pairs to judge.
+  proved require a.id == b.id or any rule in rules { is_breach(layout, a, b, rule) }
+
   claim if result is some(pair) {
     pair.first == min(a.id, b.id)
       and pair.second == max(a.id, b.id)

@@ -24,3 +24,13 @@ expect_pass() {
 
 # One rule is long along the deck, and the other is long across it.
 expect_pass 'print "segregate fuel hay along 48 across 3\nsegregate fuel hay along 3 across 48"' fuel
+
+# The same, where each rule is on another group of one load.
+expect_pass 'print "segregate fuel hay along 48 across 3\nsegregate hay paint along 3 across 48"' \
+  'fuel + paint'
+
+# Thousands of rules, none of which covers another.
+expect_pass 'for (n = 1; n <= 2400; n++) {
+  print "segregate fuel hay along " 48 - n / 100 " across " n / 1000
+  print "segregate fuel hay along " n / 1000 " across " 48 - n / 100
+}' fuel
