@@ -1,11 +1,17 @@
-// Finds the rectangles that overlap a given one, without trying them all.
+// Finds the rectangles that are within reach of a given one, without trying them all.
+import ./reach { Gaps, Reach }
 
-// The sides are in millimetres. The lanes' widths can add up to more than an Int holds.
-pub data Area { front: i128, rear: i128, left: i128, right: i128 }
+// The lanes' widths can add up to more than an Int holds.
+pub type Edge = i128 where it >= 0
 
-// Areas that only touch don't overlap.
-pub fn Area.overlaps(self, other: Area) -> Bool {
-  @front < other.rear and other.front < @rear and @left < other.right and other.left < @right
+// The sides are in millimetres.
+pub data Area { front: Int, rear: Int, left: Edge, right: Edge }
+
+pub fn Area.gaps_to(self, other: Area) -> Gaps {
+  Gaps {
+    along: max(i128(max(@front, other.front)) - min(@rear, other.rear), 0),
+    across: max(max(@left, other.left) - min(@right, other.right), 0),
+  }
 }
 
 spec fn Area.contains(self, other: Area) -> Bool {
@@ -76,16 +82,16 @@ fn bounds_of(items: [Item]) -> Area {
   bounds
 }
 
-pub fn Index.overlapping(self, area: Area) -> List<Item> {
-  claim every item in result { @items.has(item) and item.area.overlaps(area) }
+pub fn Index.within(self, reach: Reach, area: Area) -> List<Item> {
+  claim every item in result { @items.has(item) and reach.takes_in(area.gaps_to(item.area)) }
   claim every item in @items {
-    if item.area.overlaps(area) { result.has(item) }
+    if reach.takes_in(area.gaps_to(item.area)) { result.has(item) }
   }
 
   var found = List<Item>(), at = 0
   while at < @items.size {
-    if @runs[at].bounds.overlaps(area) {
-      if @items[at].area.overlaps(area) { found.push(@items[at]) }
+    if reach.includes(area.gaps_to(@runs[at].bounds)) {
+      if reach.includes(area.gaps_to(@items[at].area)) { found.push(@items[at]) }
       at += 1
     } else {
       at = @runs[at].end

@@ -1,8 +1,10 @@
 import random
+import ./deck { Metres }
+import ./rulebook { Distances }
 
 fn random_area(edit rng: random.Rng) -> Area {
   front = rng.between(-5, 40)
-  left = rng.between(-5, 40)
+  left = rng.between(0, 45)
   Area { front, rear: front + rng.between(1, 12), left, right: left + rng.between(1, 12) }
 }
 
@@ -10,15 +12,20 @@ test "a search finds what trying every item finds" (seed: u64, size: u8) {
   var rng = random.new(seed), items = List<Item>()
   for id in 0..Int(size) { items.push(Item { id, area: random_area(edit rng) }) }
   area = random_area(edit rng)
-  expect Index(items).overlapping(area).sorted_by(item => item.id)
-    == items.filter(item => item.area.overlaps(area))
+  rules = List.filled_by(rng.between(1, 4), _ => Distances {
+    along: Metres.units(rng.between(1, 20)),
+    across: Metres.units(rng.between(1, 20)),
+  })
+
+  expect Index(items).within(Reach(rules), area).sorted_by(item => item.id)
+    == items.filter(item => rules.any(needed => area.gaps_to(item.area).fall_short_of(needed)))
 }
 
-test "areas that only touch don't overlap" {
-  area = Area { front: 0, rear: 4, left: 0, right: 2 }
-  expect area.overlaps(Area { front: 3, rear: 9, left: 1, right: 9 })
-  expect not area.overlaps(Area { front: 4, rear: 9, left: 1, right: 9 })
-  expect not area.overlaps(Area { front: 3, rear: 9, left: 2, right: 9 })
+test "a gap is measured between the nearest sides, and is 0 if they touch or overlap" {
+  area = Area { front: 0, rear: 4, left: 5, right: 7 }
+  expect area.gaps_to(Area { front: 3, rear: 9, left: 1, right: 9 }) == Gaps { along: 0, across: 0 }
+  expect area.gaps_to(Area { front: 4, rear: 9, left: 1, right: 5 }) == Gaps { along: 0, across: 0 }
+  expect area.gaps_to(Area { front: 5, rear: 9, left: 1, right: 3 }) == Gaps { along: 1, across: 2 }
 }
 
 // No answer depends on these two, so no claim would notice if they only made a search slow.

@@ -1,7 +1,8 @@
 // The rules that keep two vehicles some distance apart, whatever stands between them.
-import ./areas { Area, Index, Item }
+import ./areas { Index, Item }
 import ./deck { Deck, Length, Metres, Vehicle, are_level }
 import ./layout { Layout, is_placed, widths_between }
+import ./reach { Gaps, Reach }
 import ./rulebook { Distances, Rule, Table }
 
 // Both gaps are in millimetres.
@@ -131,7 +132,7 @@ pub fn find_too_close(deck: Deck, segregation: Table) -> List<TooClose> {
   take found.pairs
 }
 
-// The rules all name the same two groups, so one search at their furthest reach serves them all.
+// The rules all name the same two groups, so one search serves them all.
 fn search_groups(layout: Layout, first: Text, second: Text, rules: [Rule]) -> List<TooClose> {
   proved require every rule in rules { rule.first == first and rule.second == second }
   claim every pair in result {
@@ -183,35 +184,18 @@ fn search(layout: Layout, items: [Item], others: Index, rules: [Rule]) -> List<T
     }
   }
 
-  reach = furthest_reach(rules)
+  reach = Reach(rules.filter_map(rule => rule.distances))
   var found = List<TooClose>()
   for item in items { found += search_around(layout, item, reach, others, rules) }
   found
 }
 
-// In millimetres.
-data Reach { along: Int, across: Int }
-
-spec fn Reach.spans(self, rules: [Rule]) -> Bool {
-  every rule in rules {
-    if rule.distances is some(needed) {
-      needed.along.units <= @along and needed.across.units <= @across
+spec fn is_reach_of(reach: Reach, rules: [Rule]) -> Bool {
+  every gaps: Gaps {
+    reach.takes_in(gaps) == any rule in rules {
+      rule.distances is some(needed) and gaps.fall_short_of(needed)
     }
   }
-}
-
-fn furthest_reach(rules: [Rule]) -> Reach {
-  claim result.spans(rules)
-
-  var reach = Reach { along: 0, across: 0 }
-  for rule in rules {
-    if rule.distances is some(needed) {
-      reach.along = max(reach.along, needed.along.units)
-      reach.across = max(reach.across, needed.across.units)
-    }
-  }
-
-  reach
 }
 
 fn search_around(
@@ -221,7 +205,7 @@ fn search_around(
   others: Index,
   rules: [Rule],
 ) -> List<TooClose> {
-  proved require is_placed(a, layout.vehicles, layout.widths) and reach.spans(rules)
+  proved require is_placed(a, layout.vehicles, layout.widths) and is_reach_of(reach, rules)
   proved require every b in others.items { are_covered(layout, a, b, rules) }
   claim every pair in result {
     any rule in rules { pair.breaks(rule, layout.vehicles, layout.widths) }
@@ -233,21 +217,10 @@ fn search_around(
     }
   }
 
-  surroundings = Area {
-    front: a.area.front - reach.along,
-    rear: a.area.rear + reach.along,
-    left: a.area.left - reach.across,
-    right: a.area.right + reach.across,
-  }
-
-  prove every b in others.items {
-    every rule in rules {
-      if is_breach(layout, a, b, rule) { b.area.overlaps(surroundings) }
-    }
-  }
+  prove every b in others.items { has_gaps(layout, a, b) } by { gaps_between_areas(layout, a, b) }
 
   var found = List<TooClose>()
-  near = others.overlapping(surroundings)
+  near = others.within(reach, a.area)
   for at, other in near {
     invariant every b in near[..at] {
       every rule in rules {
@@ -255,54 +228,56 @@ fn search_around(
       }
     }
 
-    if earliest_breach(layout, a, other, rules) is some(pair) { found.push(pair) }
+    if other.id != a.id { found.push(earliest_breach(layout, a, other, rules)) }
   }
 
   found
 }
 
-fn earliest_breach(layout: Layout, a: Item, b: Item, rules: [Rule]) -> TooClose? {
+fn earliest_breach(layout: Layout, a: Item, b: Item, rules: [Rule]) -> TooClose {
   proved require are_covered(layout, a, b, rules)
 
   // A search only brings up vehicles that are too close, so a sound deck has no pairs to judge.
-  proved require a.id == b.id or any rule in rules { is_breach(layout, a, b, rule) }
+  proved require any rule in rules { is_breach(layout, a, b, rule) }
 
-  claim if result is some(pair) {
-    pair.first == min(a.id, b.id)
-      and pair.second == max(a.id, b.id)
-      and any rule in rules { pair.breaks(rule, layout.vehicles, layout.widths) }
-  }
-
+  claim result.first == min(a.id, b.id) and result.second == max(a.id, b.id)
+  claim any rule in rules { result.breaks(rule, layout.vehicles, layout.widths) }
   claim every rule in rules {
-    if is_breach(layout, a, b, rule) { result is some(pair) and pair.rule_line <= rule.line }
+    if is_breach(layout, a, b, rule) { result.rule_line <= rule.line }
   }
 
-  if a.id == b.id { return none }
-  proof gaps_between_areas(a, b, layout.vehicles, layout.widths)
-  along = max(max(a.area.front, b.area.front) - min(a.area.rear, b.area.rear), 0)
-  across = max(max(a.area.left, b.area.left) - min(a.area.right, b.area.right), 0)
-  rule = try rules
-    .filter(rule => rule.distances is some(d) and along < d.along.units and across < d.across.units)
-    .min_by(rule => rule.line)
+  proof gaps_between_areas(layout, a, b)
+  gaps = a.area.gaps_to(b.area)
+  rule = rules
+      .filter(rule => rule.distances is some(needed) and gaps.fall_short_of(needed))
+      .min_by(rule => rule.line)
+    else panic("the pair breaks a rule")
   TooClose {
     first: min(a.id, b.id),
     second: max(a.id, b.id),
     rule_line: rule.line,
     shortfall: Shortfall {
-      along: Metres.units(Int(along)),
-      across: Metres.units(Int(across)),
+      along: Metres.units(Int(gaps.along)),
+      across: Metres.units(Int(gaps.across)),
       needed: rule.distances else panic("only rules with distances were kept"),
     },
   }
 }
 
-proof fn gaps_between_areas(a: Item, b: Item, vehicles: [Vehicle], widths: [Length]) {
-  require is_placed(a, vehicles, widths), is_placed(b, vehicles, widths)
-  claim a.area.left < a.area.right and b.area.left < b.area.right
-  claim gap_across(vehicles[a.id], vehicles[b.id], widths)
-    == max(max(a.area.left, b.area.left) - min(a.area.right, b.area.right), 0)
+// True if the two areas are as far apart as their vehicles.
+spec fn has_gaps(layout: Layout, a: Item, b: Item) -> Bool {
+  gaps = a.area.gaps_to(b.area)
+  a.id < layout.vehicles.size
+    and b.id < layout.vehicles.size
+    and gaps.along == gap_along(layout.vehicles[a.id], layout.vehicles[b.id])
+    and gaps.across == gap_across(layout.vehicles[a.id], layout.vehicles[b.id], layout.widths)
+}
 
-  low = min(vehicles[a.id].lane, vehicles[b.id].lane)
-  high = max(vehicles[a.id].lane, vehicles[b.id].lane)
-  if low < high { widths_between(low + 1, high, widths) }
+proof fn gaps_between_areas(layout: Layout, a: Item, b: Item) {
+  require is_placed(a, layout.vehicles, layout.widths), is_placed(b, layout.vehicles, layout.widths)
+  claim has_gaps(layout, a, b)
+
+  low = min(layout.vehicles[a.id].lane, layout.vehicles[b.id].lane)
+  high = max(layout.vehicles[a.id].lane, layout.vehicles[b.id].lane)
+  if low < high { widths_between(low + 1, high, layout.widths) }
 }

@@ -1,5 +1,5 @@
 // Where on the deck each cargo group is, with the lanes at their real widths.
-import ./areas { Area, Index, Item }
+import ./areas { Area, Edge, Index, Item }
 import ./deck { Length, Vehicle }
 
 // `carriers` has an item for each vehicle that carries a group. Its id is the vehicle's index.
@@ -122,11 +122,11 @@ fn add_carrier(edit lists: Map<Text, List<Item>>, load: [Text], item: Item) {
 }
 
 // Lane n lies between edges n and n + 1.
-fn lane_edges(widths: [Length]) -> List<i128> {
+fn lane_edges(widths: [Length]) -> List<Edge> {
   claim result.size == widths.size + 1
     and every lane, edge in result { edge == width_up_to(lane, widths) }
 
-  var edges: List<i128> = [0]
+  var edges: List<Edge> = [0]
   for lane, width in widths { edges.push(edges[lane] + width.units) }
   edges
 }

@@ -1,0 +1,59 @@
+// How far several rules with distances reach, taken together.
+import ./rulebook { Distances }
+
+// How far apart two things are, in millimetres.
+pub data Gaps { along: i128, across: i128 }
+
+pub fn Gaps.fall_short_of(self, needed: Distances) -> Bool {
+  @along < needed.along.units and @across < needed.across.units
+}
+
+spec fn covers(a: Distances, b: Distances) -> Bool { b.along <= a.along and b.across <= a.across }
+
+// The steps make a staircase, on which each is shorter along the deck and longer across it. One
+// rectangle around them all would take in pairs that break no rule.
+pub type Reach { pub readonly steps: List<Distances> }
+  claim is_staircase(@steps)
+
+spec fn is_staircase(steps: [Distances]) -> Bool {
+  every j in 0..steps.size {
+    every i in 0..j {
+      steps[j].along <= steps[i].along and steps[i].across < steps[j].across
+    }
+  }
+}
+
+pub spec fn Reach.takes_in(self, gaps: Gaps) -> Bool {
+  any step in @steps { gaps.fall_short_of(step) }
+}
+
+pub fn Reach.new(take all: List<Distances>) -> Reach {
+  claim every step in result.steps { (old all).has(step) }
+  claim every needed in old all {
+    any step in result.steps { covers(step, needed) }
+  }
+
+  all.sort_by(needed => (needed.along, needed.across))
+  var steps = List<Distances>()
+  for at, needed in reverse all {
+    invariant every step in steps { all[at..].has(step) }
+    invariant every done in all[at..] {
+      any step in steps { covers(step, done) }
+    }
+
+    if steps.last() is some(last) and needed.across <= last.across { continue }
+    steps.push(needed)
+  }
+
+  Reach { steps }
+}
+
+pub fn Reach.includes(self, gaps: Gaps) -> Bool {
+  claim result == @takes_in(gaps)
+
+  if @steps is [only] { return gaps.fall_short_of(only) }
+
+  // Of the steps that are long enough across, the first is the longest along.
+  first = @steps.partition_point(step => step.across.units <= gaps.across)
+  first < @steps.size and gaps.along < @steps[first].along.units
+}
