@@ -31,3 +31,9 @@ expect_pass() {
 }
 
 expect_pass '"along 48 across 3"' 1
+
+# Hardly any two loads in a lane are the same, and no rule's distances cover another's.
+expect_pass '"along " (48 - (40 * i + j) / 100) " across " (1 + (40 * i + j) / 1000)' 25000
+
+# The same loads, under plain rules.
+expect_pass '""' 25000
