@@ -9,9 +9,20 @@ pub data Area { front: Int, rear: Int, left: Edge, right: Edge }
 
 pub fn Area.gaps_to(self, other: Area) -> Gaps {
   Gaps {
-    along: max(i128(max(@front, other.front)) - min(@rear, other.rear), 0),
-    across: max(max(@left, other.left) - min(@right, other.right), 0),
+    along: max(max(i128(@front) - other.rear, i128(other.front) - @rear), 0),
+    across: max(max(@left - other.right, other.left - @right), 0),
   }
+}
+
+inline fn Area.is_within(self, reach: Reach, other: Area) -> Bool {
+  claim result == reach.takes_in(other.gaps_to(self))
+
+  // Most reaches are one rectangle, for which it's quicker to stop at the first side that's clear.
+  [only] = reach.steps else return reach.includes(other.gaps_to(self))
+  i128(other.front) - @rear < only.along.units
+    and i128(@front) - other.rear < only.along.units
+    and other.left - @right < only.across.units
+    and @left - other.right < only.across.units
 }
 
 spec fn Area.contains(self, other: Area) -> Bool {
@@ -90,8 +101,8 @@ pub fn Index.within(self, reach: Reach, area: Area) -> List<Item> {
 
   var found = List<Item>(), at = 0
   while at < @items.size {
-    if reach.includes(area.gaps_to(@runs[at].bounds)) {
-      if reach.includes(area.gaps_to(@items[at].area)) { found.push(@items[at]) }
+    if @runs[at].bounds.is_within(reach, area) {
+      if @items[at].area.is_within(reach, area) { found.push(@items[at]) }
       at += 1
     } else {
       at = @runs[at].end

@@ -1,8 +1,9 @@
 // The rules that keep two vehicles some distance apart, whatever stands between them.
+import ./aims { Aim, Aims, earliest_broken, is_reach_of, joint_reach, rules_of }
 import ./areas { Index, Item }
 import ./deck { Deck, Length, Metres, Vehicle, are_level }
 import ./layout { Layout, is_placed, widths_between }
-import ./reach { Gaps, Reach }
+import ./reach { Reach }
 import ./rulebook { Distances, Rule, Table }
 
 // Both gaps are in millimetres.
@@ -95,6 +96,14 @@ spec fn has_as_early(pairs: [TooClose], pair: TooClose) -> Bool {
   }
 }
 
+spec fn has_no_pair_twice(pairs: [TooClose]) -> Bool {
+  every j in 0..pairs.size {
+    every i in 0..j {
+      pairs[i].first != pairs[j].first or pairs[i].second != pairs[j].second
+    }
+  }
+}
+
 pub fn find_too_close(deck: Deck, segregation: Table) -> List<TooClose> {
   proved require has_widths_for(segregation, deck.vehicles)
   spec widths = segregation.lane_widths
@@ -105,48 +114,104 @@ pub fn find_too_close(deck: Deck, segregation: Table) -> List<TooClose> {
   claim every rule in segregation.rules { lists_all(result, rule, deck.vehicles, widths) }
 
   // However many rules a pair breaks, it takes the memory of one.
-  claim every j in 0..result.size {
-    every i in 0..j {
-      result[i].first != result[j].first or result[i].second != result[j].second
-    }
-  }
+  claim has_no_pair_twice(result)
 
   rules = segregation.rules.filter(rule => rule.distances is not none)
   if rules.is_empty() { return [] }
 
   layout = Layout(deck.vehicles, segregation.lane_widths)
-  by_groups = rules.group_by(rule => (rule.first, rule.second)).entry_list()
-  var found = Findings()
-  for at, entry in by_groups {
-    invariant every pair in found.pairs {
-      any rule in segregation.rules { pair.breaks(rule, deck.vehicles, widths) }
-    }
+  find_for_each_load(deck, layout, Aims(rules.map(rule => rarer_first(rule, layout)), layout))
+}
 
-    invariant every done in by_groups[..at] {
-      every rule in done.value { lists_all(found.pairs, rule, deck.vehicles, widths) }
-    }
-
-    found.add_all(search_groups(layout, entry.key.0, entry.key.1, entry.value))
+// Turns a rule so that the group with fewer vehicles does the searching, which is quicker.
+fn rarer_first(rule: Rule, layout: Layout) -> Rule {
+  if (layout.count(rule.first), rule.first[..]) <= (layout.count(rule.second), rule.second[..]) {
+    return rule
   }
 
+  Rule { ..rule, first: rule.second, second: rule.first }
+}
+
+// Vehicles with the same load have the same aims, so those are only gathered once.
+fn find_for_each_load(deck: Deck, layout: Layout, all: Aims) -> List<TooClose> {
+  proved require layout.vehicles == deck.vehicles and all.are_for(layout)
+  claim are_real(result, layout, all.rules) and has_no_pair_twice(result)
+  claim every rule in all.rules { lists_all(result, rule, layout.vehicles, layout.widths) }
+
+  var found = Findings()
+  by_load = items_by_load(deck.vehicles, layout).entry_list()
+  for at, entry in by_load {
+    invariant are_real(found.pairs, layout, all.rules)
+    invariant every done in by_load[..at] {
+      every a in done.value { has_searched(found.pairs, layout, a, all.rules) }
+    }
+
+    search_from(edit found, layout, entry.key, entry.value, all)
+  }
+
+  prove every a in layout.items { has_searched(found.pairs, layout, a, all.rules) }
   take found.pairs
 }
 
-// The rules all name the same two groups, so one search serves them all.
-fn search_groups(layout: Layout, first: Text, second: Text, rules: [Rule]) -> List<TooClose> {
-  proved require every rule in rules { rule.first == first and rule.second == second }
-  claim every pair in result {
-    any rule in rules { pair.breaks(rule, layout.vehicles, layout.widths) }
+fn items_by_load(vehicles: [Vehicle], layout: Layout) -> Map<[Text], List<Item>> {
+  proved require layout.vehicles == vehicles
+  claim every load, items in result {
+    every item in items {
+      layout.items.has(item) and vehicles[item.id].load.value == load
+    }
   }
 
-  claim every rule in rules { lists_all(result, rule, layout.vehicles, layout.widths) }
+  claim every item in layout.items {
+    result.get(vehicles[item.id].load[..]) is some(items) and items.has(item)
+  }
 
-  a = layout.carriers.get(first) else return []
-  b = layout.carriers.get(second) else return []
-  if a.items.size <= b.items.size {
-    search(layout, a.items, b, rules)
-  } else {
-    search(layout, b.items, a, rules)
+  var by_load = Map<[Text], List<Item>>()
+  for item in layout.items {
+    by_load.get_or_insert(vehicles[item.id].load[..], []).push(item)
+  }
+
+  by_load
+}
+
+spec fn are_real(pairs: [TooClose], layout: Layout, rules: [Rule]) -> Bool {
+  every pair in pairs {
+    any rule in rules { pair.breaks(rule, layout.vehicles, layout.widths) }
+  }
+}
+
+// True if each breach is listed in which `a` has the rule's first group.
+spec fn has_searched(pairs: [TooClose], layout: Layout, a: Item, rules: [Rule]) -> Bool {
+  every rule in rules {
+    every b in layout.items {
+      if is_breach(layout, a, b, rule)
+          and layout.vehicles[a.id].load.has(rule.first)
+          and layout.vehicles[b.id].load.has(rule.second) {
+        is_listed(pairs, a.id, b.id, rule.line)
+      }
+    }
+  }
+}
+
+fn search_from(edit found: Findings, layout: Layout, load: [Text], items: [Item], all: Aims) {
+  proved require all.are_for(layout) and are_real(found.pairs, layout, all.rules)
+  proved require every a in items {
+    is_placed(a, layout.vehicles, layout.widths) and layout.vehicles[a.id].load.value == load
+  }
+
+  claim are_real(found.pairs, layout, all.rules)
+  claim every pair in old found.pairs { has_as_early(found.pairs, pair) }
+  claim every a in items { has_searched(found.pairs, layout, a, all.rules) }
+
+  by_target = all.of_load(load)
+  for target, aims in by_target {
+    invariant are_real(found.pairs, layout, all.rules)
+    invariant every pair in old found.pairs { has_as_early(found.pairs, pair) }
+    invariant every done, searched in by_target {
+      _rest.has(done)
+        or every a in items { has_searched(found.pairs, layout, a, rules_of(searched)) }
+    }
+
+    found.add_all(search(layout, items, all.targets[target].carriers, aims))
   }
 }
 
@@ -166,7 +231,8 @@ spec fn is_breach(layout: Layout, a: Item, b: Item, rule: Rule) -> Bool {
     and are_too_close(layout.vehicles[a.id], layout.vehicles[b.id], rule, layout.widths)
 }
 
-fn search(layout: Layout, items: [Item], others: Index, rules: [Rule]) -> List<TooClose> {
+fn search(layout: Layout, items: [Item], others: Index, aims: [read Aim]) -> List<TooClose> {
+  spec rules = rules_of(aims)
   proved require every a in items {
     is_placed(a, layout.vehicles, layout.widths)
       and every b in others.items { are_covered(layout, a, b, rules) }
@@ -184,18 +250,10 @@ fn search(layout: Layout, items: [Item], others: Index, rules: [Rule]) -> List<T
     }
   }
 
-  reach = Reach(rules.filter_map(rule => rule.distances))
+  reach = joint_reach(aims)
   var found = List<TooClose>()
-  for item in items { found += search_around(layout, item, reach, others, rules) }
+  for item in items { found += search_around(layout, item, reach, others, aims) }
   found
-}
-
-spec fn is_reach_of(reach: Reach, rules: [Rule]) -> Bool {
-  every gaps: Gaps {
-    reach.takes_in(gaps) == any rule in rules {
-      rule.distances is some(needed) and gaps.fall_short_of(needed)
-    }
-  }
 }
 
 fn search_around(
@@ -203,8 +261,9 @@ fn search_around(
   a: Item,
   reach: Reach,
   others: Index,
-  rules: [Rule],
+  aims: [read Aim],
 ) -> List<TooClose> {
+  spec rules = rules_of(aims)
   proved require is_placed(a, layout.vehicles, layout.widths) and is_reach_of(reach, rules)
   proved require every b in others.items { are_covered(layout, a, b, rules) }
   claim every pair in result {
@@ -228,13 +287,14 @@ fn search_around(
       }
     }
 
-    if other.id != a.id { found.push(earliest_breach(layout, a, other, rules)) }
+    if other.id != a.id { found.push(earliest_breach(layout, a, other, aims)) }
   }
 
   found
 }
 
-fn earliest_breach(layout: Layout, a: Item, b: Item, rules: [Rule]) -> TooClose {
+fn earliest_breach(layout: Layout, a: Item, b: Item, aims: [read Aim]) -> TooClose {
+  spec rules = rules_of(aims)
   proved require are_covered(layout, a, b, rules)
 
   // A search only brings up vehicles that are too close, so a sound deck has no pairs to judge.
@@ -248,10 +308,7 @@ fn earliest_breach(layout: Layout, a: Item, b: Item, rules: [Rule]) -> TooClose 
 
   proof gaps_between_areas(layout, a, b)
   gaps = a.area.gaps_to(b.area)
-  rule = rules
-      .filter(rule => rule.distances is some(needed) and gaps.fall_short_of(needed))
-      .min_by(rule => rule.line)
-    else panic("the pair breaks a rule")
+  rule = earliest_broken(aims, gaps) else panic("the pair breaks a rule")
   TooClose {
     first: min(a.id, b.id),
     second: max(a.id, b.id),

@@ -76,3 +76,13 @@ test "a pair is found once, however many rules it breaks" {
   ]
   expect too_close([a, b], rules) == ["a b 0.000 0.000 line 1"]
 }
+
+test "a load keeps as far from a group as the rules on its own groups say" {
+  rules = [apart("fuel", "hay", 48, 3, line: 1), apart("hay", "paint", 6, 12, line: 2)]
+  hay = [load("hay", 1, 30, 40), load("hay", 3, 0, 10), load("hay", 3, 30, 40)]
+  fuel = load("fuel", 0, 0, 10)
+  expect too_close(hay + [fuel], rules) == ["fuel hay 20.000 0.000 line 1"]
+  expect too_close(hay + [load("paint", 0, 0, 10)], rules) == ["paint hay 0.000 5.999 line 2"]
+  expect too_close(hay + [Vehicle { ..fuel, load: Frozen.of(["paint", "fuel"]) }], rules).sorted()
+    == ["fuel hay 0.000 5.999 line 2", "fuel hay 20.000 0.000 line 1"]
+}

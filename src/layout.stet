@@ -2,16 +2,19 @@
 import ./areas { Area, Edge, Index, Item }
 import ./deck { Length, Vehicle }
 
-// `carriers` has an item for each vehicle that carries a group. Its id is the vehicle's index.
+// `items` has one for each vehicle, whose index is its id. `carriers` lists the ids of those that
+// carry each group.
 pub type Layout {
   pub readonly vehicles: ProofOnly<List<Vehicle>>,
   pub readonly widths: ProofOnly<List<Length>>,
-  pub readonly carriers: Map<Text, Index>,
+  pub readonly items: List<Item>,
+  carriers: Carriers,
 }
-  claim every group, index in @carriers { are_carriers(index.items, group, @vehicles, @widths) }
-  claim every vehicle in @vehicles {
-    every group in vehicle.load { @carriers.has(group) }
-  }
+  claim @items.size == @vehicles.size
+  claim every id, item in @items { item.id == id and is_placed(item, @vehicles, @widths) }
+  claim lists_carriers(@carriers, @vehicles)
+
+type Carriers = Map<Text, List<Size>>
 
 pub spec fn are_carriers(
   items: [Item],
@@ -65,27 +68,10 @@ pub fn Layout.new(vehicles: [Vehicle], widths: [Length]) -> Layout {
   proved require every vehicle in vehicles { vehicle.lane < widths.size }
   claim result.vehicles == vehicles and result.widths == widths
 
-  var carriers = Map<Text, Index>()
-  for group, items in carriers_by_group(vehicles, widths) { carriers[group] = Index(items) }
-  Layout { vehicles: proof_only(vehicles), widths: proof_only(widths), carriers }
-}
-
-spec fn listed_under(lists: Map<Text, List<Item>>, group: Text) -> [Item] {
-  lists.get(group) else []
-}
-
-fn carriers_by_group(vehicles: [Vehicle], widths: [Length]) -> Map<Text, List<Item>> {
-  proved require every vehicle in vehicles { vehicle.lane < widths.size }
-  claim every group: Text {
-    are_carriers(listed_under(result, group), group, vehicles, widths)
-  }
-
   edges = lane_edges(widths)
-  var lists = Map<Text, List<Item>>()
+  var items = List<Item>(), carriers = Carriers()
   for id, vehicle in vehicles {
-    invariant every group: Text {
-      are_carriers(listed_under(lists, group), group, vehicles[..id], widths)
-    }
+    invariant lists_carriers(carriers, vehicles[..id])
 
     area = Area {
       front: vehicle.front.units,
@@ -94,30 +80,53 @@ fn carriers_by_group(vehicles: [Vehicle], widths: [Length]) -> Map<Text, List<It
       right: edges[vehicle.lane + 1],
     }
 
-    add_carrier(edit lists, vehicle.load, Item { id, area })
+    items.push(Item { id, area })
+    add_carrier(edit carriers, vehicle.load, id)
   }
 
-  lists
+  Layout { vehicles: proof_only(vehicles), widths: proof_only(widths), items, carriers }
 }
 
-fn add_carrier(edit lists: Map<Text, List<Item>>, load: [Text], item: Item) {
+pub fn Layout.count(self, group: Text) -> Size { listed_under(@carriers, group).size }
+
+pub fn Layout.index_of(self, group: Text) -> Index {
+  claim are_carriers(result.items, group, @vehicles, @widths)
+
+  Index(listed_under(@carriers, group).map(id => @items[id]))
+}
+
+fn listed_under(carriers: Carriers, group: Text) -> [Size] {
+  from carriers
+
+  carriers.get(group) else []
+}
+
+spec fn lists_carriers(carriers: Carriers, vehicles: [Vehicle]) -> Bool {
+  every group: Text {
+    every id: Size {
+      listed_under(carriers, group).has(id) == (id < vehicles.size and vehicles[id].load.has(group))
+    }
+  }
+}
+
+fn add_carrier(edit carriers: Carriers, load: [Text], id: Size) {
   claim every group: Text {
-    every other: Item {
-      listed_under(lists, group).has(other)
-        == (listed_under(old lists, group).has(other) or (other == item and load.has(group)))
+    every other: Size {
+      listed_under(carriers, group).has(other)
+        == (listed_under(old carriers, group).has(other) or (other == id and load.has(group)))
     }
   }
 
   for at, carried in load {
     invariant every group: Text {
-      every other: Item {
-        listed_under(lists, group).has(other)
-          == (listed_under(old lists, group).has(other)
-            or (other == item and load[..at].has(group)))
+      every other: Size {
+        listed_under(carriers, group).has(other)
+          == (listed_under(old carriers, group).has(other)
+            or (other == id and load[..at].has(group)))
       }
     }
 
-    lists.get_or_insert(carried, []).push(item)
+    carriers.get_or_insert(carried, []).push(id)
   }
 }
 

@@ -33,7 +33,7 @@ pub fn Reach.new(take all: List<Distances>) -> Reach {
     any step in result.steps { covers(step, needed) }
   }
 
-  all.sort_by(needed => (needed.along, needed.across))
+  all.sort_with((a, b) => (a.along, a.across) < (b.along, b.across))
   var steps = List<Distances>()
   for at, needed in reverse all {
     invariant every step in steps { all[at..].has(step) }
@@ -50,8 +50,6 @@ pub fn Reach.new(take all: List<Distances>) -> Reach {
 
 pub fn Reach.includes(self, gaps: Gaps) -> Bool {
   claim result == @takes_in(gaps)
-
-  if @steps is [only] { return gaps.fall_short_of(only) }
 
   // Of the steps that are long enough across, the first is the longest along.
   first = @steps.partition_point(step => step.across.units <= gaps.across)
