@@ -1,5 +1,6 @@
 // The segregation table's rules, and a way to look them up by cargo group.
 import ./deck { Length }
+import ./sieve { Sieve }
 
 pub data Distances { along: Length, across: Length }
 
@@ -19,8 +20,8 @@ pub spec fn Rule.covers(self, a: [Text], b: [Text]) -> Bool {
 }
 
 // `lines` maps a group, and then another, to the earliest of the rules that name them together.
-pub type Lookup { pub readonly rules: ProofOnly<List<Rule>>, lines: Lines }
-  claim are_earliest(@lines, @rules)
+pub type Lookup { pub readonly rules: ProofOnly<List<Rule>>, lines: Lines, sieve: Sieve }
+  claim are_earliest(@lines, @rules) and @sieve.rules == @rules
 
 type Lines = Map<Text, Map<Text, Int>>
 
@@ -51,7 +52,7 @@ pub fn Lookup.new(rules: [Rule]) -> Lookup {
     add_line(edit lines, rule.second, rule.first, rule.line)
   }
 
-  Lookup { rules: proof_only(rules), lines }
+  Lookup { rules: proof_only(rules), lines, sieve: Sieve(rules) }
 }
 
 fn add_line(edit lines: Lines, a: Text, b: Text, line: Int) {
@@ -66,6 +67,9 @@ fn add_line(edit lines: Lines, a: Text, b: Text, line: Int) {
   partners[b] = min(partners.get(b) else line, line)
 }
 
+// With no more groups than this in a load, it's as quick to try them all as to sieve them.
+const few_groups = 2
+
 // Returns the line of the earliest rule that covers the two loads.
 pub fn Lookup.earliest(self, a: [Text], b: [Text]) -> Int? {
   claim if result is some(line) {
@@ -75,6 +79,8 @@ pub fn Lookup.earliest(self, a: [Text], b: [Text]) -> Int? {
   claim every rule in @rules {
     if rule.covers(a, b) { result is some(line) and line <= rule.line }
   }
+
+  if a.size > few_groups and b.size > few_groups and not @sieve.may_cover(a, b) { return none }
 
   var earliest: Int? = none
   for at, group in a {
