@@ -17,12 +17,15 @@ pub fn Area.gaps_to(self, other: Area) -> Gaps {
 inline fn Area.is_within(self, reach: Reach, other: Area) -> Bool {
   claim result == reach.takes_in(other.gaps_to(self))
 
-  // Most reaches are one rectangle, for which it's quicker to stop at the first side that's clear.
-  [only] = reach.steps else return reach.includes(other.gaps_to(self))
-  i128(other.front) - @rear < only.along.units
-    and i128(@front) - other.rear < only.along.units
-    and other.left - @right < only.across.units
-    and @left - other.right < only.across.units
+  // It's quicker to try the rectangle around the whole reach first, and most reaches are just that.
+  if reach.steps.is_empty() { return false }
+  along = reach.steps[0].along.units
+  across = reach.steps[reach.steps.size - 1].across.units
+  i128(other.front) - @rear < along
+    and i128(@front) - other.rear < along
+    and other.left - @right < across
+    and @left - other.right < across
+    and (reach.steps.size == 1 or reach.includes(other.gaps_to(self)))
 }
 
 spec fn Area.contains(self, other: Area) -> Bool {
