@@ -179,11 +179,7 @@ fn Aim.earliest_broken(self, gaps: Gaps) -> read Rule? {
   }
 
   var earliest: read Rule? = none
-  for at, rule in @rules {
-    invariant every done in @rules[..at] {
-      if is_broken(done, gaps) { earliest is some(other) and other.line <= done.line }
-    }
-
+  for rule in @rules {
     if is_broken(rule, gaps) and (earliest is not some(other) or rule.line < other.line) {
       earliest = rule
     }

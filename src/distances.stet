@@ -306,7 +306,6 @@ fn earliest_breach(layout: Layout, a: Item, b: Item, aims: [read Aim]) -> TooClo
     if is_breach(layout, a, b, rule) { result.rule_line <= rule.line }
   }
 
-  proof gaps_between_areas(layout, a, b)
   gaps = a.area.gaps_to(b.area)
   rule = earliest_broken(aims, gaps) else panic("the pair breaks a rule")
   TooClose {

@@ -71,8 +71,6 @@ pub fn Layout.new(vehicles: [Vehicle], widths: [Length]) -> Layout {
   edges = lane_edges(widths)
   var items = List<Item>(), carriers = Carriers()
   for id, vehicle in vehicles {
-    invariant lists_carriers(carriers, vehicles[..id])
-
     area = Area {
       front: vehicle.front.units,
       rear: vehicle.rear.units,

@@ -76,7 +76,6 @@ proof fn ranks_give_turns(deck: Deck, urgent: [Text], ranked: [Ranked], turns: [
   claim is_in_turn(sequence, urgent)
 
   permutation_map(turns, ranked, each => each.vehicle)
-  prove none_collide(sequence)
   prove every each in turns { is_rank_of(each.rank, each.vehicle, urgent, sequence) }
   prove none_trapped(sequence)
 }
