@@ -46,3 +46,26 @@ test "$code" = 1
 test ! -s out
 test "$(grep -c '(food + hay) is 0 m along and 6 m across from V0-' err)" = 149998
 grep -q 'rejected, with 149,998 errors' err
+
+# 800 vehicles with 40 groups each, where every forbidden pair breaks all 1,600 rules. Each pair
+# gets one error, for the first of them. This should take about 50 MB, which is measured by hand.
+awk 'BEGIN {
+  for (i = 0; i < 40; i++) {
+    a = a (i ? " + a" : "a") i; b = b (i ? " + b" : "b") i
+    for (j = 0; j < 40; j++) print "segregate a" i " b" j " along 48 across 48"
+    print "group a" i "\ngroup b" i
+  }
+  print "port Coll"
+  for (lane = 0; lane < 8; lane++) {
+    print "lane L" lane " width 3"
+    for (row = 0; row < 100; row++)
+      print "vehicle V" lane "-" row " lane L" lane " at " row * 5 " length 5 to Coll cargo " \
+        (lane % 2 ? a : b)
+  }
+}' > deck
+code=0
+timeout 20 "$PROGRAM" deck > out 2> err || code=$?
+test "$code" = 1
+test ! -s out
+test "$(grep -c ', but line 1 needs 48 m along or 48 m across$' err)" = 31840
+grep -q 'rejected, with 31,840 errors' err
