@@ -2,11 +2,7 @@
 
 ## Open questions about the spec
 
-- **What should happen when an urgent vehicle is parked behind others for the same port?** It's meant
-  to go to the head of the sequence, but it can't drive through them, and rule 5 forbids telling it
-  to. Nor can the manifest be rejected, by rule 6. So the vehicles ahead of it in its lane go just
-  before it, and it leaves as early as it can. Nothing on the sheet says why they're there. Should
-  the officer be told, or should such a plan be rejected?
+None.
 
 ## Rules that must always hold
 
@@ -65,6 +61,7 @@
 - At a port, the urgent vehicles take turns in the order of their `urgent` lines. Each comes just
   after whatever is still ahead of it in its lane, even a vehicle that's less urgent. So a more
   pressing one that's blocked still leaves before a less pressing one that's free in another lane.
+  The plan passes, and the sheet doesn't say why the vehicles ahead go first.
 - Being urgent excuses a vehicle from no rule. It can still be trapped, and it never leaves at an
   earlier port.
 - Only the order of the ports and of the lanes affects the verdict. Statements may be mixed, and a
@@ -77,4 +74,7 @@
   The lanes' widths may add up to more.
 - A control character or a text direction mark rejects its line, even in a comment. Tabs, CR LF line
   endings and a byte order mark are fine.
-- A sound deck of 200,000 vehicles, with rules of up to 48 m, takes a few seconds at most.
+- A sound deck of 200,000 vehicles, with rules of up to 48 m, takes a few seconds at most, apart from
+  the shapes that README.md lists under its limits.
+- Rejecting 800 vehicles with mixed loads, for 31,840 forbidden pairs, takes under 200 MB, however
+  many rules each pair breaks.

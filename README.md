@@ -99,8 +99,20 @@ are listed just before it, urgent or not. With `urgent Ambulance`:
   declared as groups, a rule about one doesn't cover the other.
 - Letters or dashes that only look alike make different names. If `fuel` and a `fuel` with a
   Cyrillic letter are both declared, a rule about one doesn't cover the other.
-- A sound deck of 200,000 vehicles takes about a second. Every forbidden pair gets an error, so a
-  deck with millions of them takes far longer, and about 1 GB of memory for each million.
+- A sound deck of 200,000 vehicles takes about a second. If half of them carry the same loads of 40
+  groups, under 1,600 rules, it takes 2 to 4 s and 1 GB. Four shapes of sound deck that size are
+  slower, and take longer still as these numbers grow:
+  - Loads that each have to keep away from a hundred or more groups, which are all common on the
+    deck. With loads of 100 groups and 10,000 rules, it takes about 7 s.
+  - Loads that nearly all differ, and each come under hundreds of rules. With about 35 groups in a
+    load and 1,600 rules, it takes about 5 s, or up to 12 s if the rules' distances differ too.
+  - Large loads, where the rules name more than 4,096 groups in all. Every two groups of a load may
+    then be looked up, which adds a few seconds with 40 in a load.
+  - Thousands of rules on the same groups, none of which covers another, with tiny vehicles in tiny
+    lanes just outside each one. With 4,000 rules, it takes about 10 s.
+- Every forbidden pair gets an error, so a deck with millions of them takes far longer, and about
+  0.5 GB of memory for each million. An error spells out both loads, so long ones take more. How
+  many rules a pair breaks adds no memory.
 
 ## What's proved, and what's only tested
 
@@ -149,11 +161,11 @@ These jobs are only tested:
   line N".
 - Listing every overlap, trap, forbidden load and forbidden pair, once each, as NOTES.md says. It's
   proved that a plan with any of them gets at least one error.
-- How long it takes.
+- How long it takes. Its memory is only measured by hand.
 - The command line, opening the file, and exit codes 2 and 3.
 
 The tests compare whole answers, apart from their padding, with those of a separate model. Its
 random manifests have distances in millimetres, awkward, undeclared and repeated names, urgent
 vehicles, and varied spacing, quotes and comments. It tries every rule on every two vehicles.
 Scripts run the built program on decks of 200,000 vehicles, including very short ones, very narrow
-lanes, and decks where every vehicle is urgent.
+lanes, large mixed loads, rules of many shapes, and decks where every vehicle is urgent.
