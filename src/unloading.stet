@@ -1,4 +1,5 @@
 // Judges a loading plan by every rule, and puts a safe one's vehicles in unloading order.
+import ./clashes
 import ./deck { Collision, Deck, Metres, Vehicle, is_ahead, none_collide }
 import ./distances { gap_across, has_widths_for }
 import ./loads { BadLoad, carries_both }
@@ -89,7 +90,7 @@ fn find_faults(deck: Deck, rules: Table) -> List<Fault> {
     + loads.find_bad_loads(deck.vehicles, rules.rules).map(bad => Fault.load(bad))
 
   // There can be many clashes for each vehicle, so they're moved and not copied.
-  for clash in take segregation.find_clashes(deck, rules) { faults.push(:clash(clash)) }
+  for clash in take clashes.find_clashes(deck, rules) { faults.push(:clash(clash)) }
   faults
 }
 

@@ -1,3 +1,4 @@
+import ./rulebook { Distances }
 import ./samples { vehicle }
 
 fn apart(first: Str, second: Str, along: Length, across: Length, line: Int = 7) -> Rule {

@@ -1,4 +1,5 @@
-import ./rulebook { Distances }
+import ./deck { Metres, Vehicle }
+import ./rulebook { Distances, Rule }
 import ./samples { vehicle }
 
 fn clashes(vehicles: [Vehicle]) -> List<Text> {
