@@ -1,101 +1,40 @@
 // Finds the vehicles that break a rule with distances.
 import ./aims { Aim, Aims, earliest_broken, is_reach_of, joint_reach, rules_of }
 import ./areas { Index, Item }
-import ./deck { Deck, Length, Metres, Vehicle }
+import ./deck { Deck, Metres, Vehicle }
 import ./distances { Shortfall, are_too_close, gap_across, gap_along, has_widths_for }
+import ./findings { Findings }
 import ./layout { Layout, is_placed, widths_between }
 import ./reach { Reach }
 import ./rulebook { Rule, Table }
+import ./segregation { Clash, has_all, has_pair }
 
-// `first` and `second` are indexes into a deck's vehicles.
-pub data TooClose { first: Size, second: Size, rule_line: Int, shortfall: Shortfall }
-
-// True if the pair breaks the rule, and by just the gaps that it gives.
-pub spec fn TooClose.breaks(self, rule: Rule, vehicles: [Vehicle], widths: [Length]) -> Bool {
-  @first < @second < vehicles.size
-    and are_too_close(vehicles[@first], vehicles[@second], rule, widths)
-    and @rule_line == rule.line
-    and rule.distances == @shortfall.needed
-    and @shortfall.along.units == gap_along(vehicles[@first], vehicles[@second])
-    and @shortfall.across.units == gap_across(vehicles[@first], vehicles[@second], widths)
-}
-
-// True if the two vehicles are listed for that line or an earlier one.
-pub spec fn is_listed(pairs: [TooClose], a: Int, b: Int, line: Int) -> Bool {
-  any pair in pairs {
-    pair.first == min(a, b) and pair.second == max(a, b) and pair.rule_line <= line
+pub fn find_too_close(edit found: Findings, deck: Deck, segregation: Table) {
+  proved require found.is_for(deck, segregation) and has_widths_for(segregation, deck.vehicles)
+  claim found.extends(old found)
+  claim every rule in segregation.rules {
+    rule.distances is none or has_all(found.clashes, rule, deck.vehicles, segregation.lane_widths)
   }
-}
-
-pub spec fn lists_all(
-  pairs: [TooClose],
-  rule: Rule,
-  vehicles: [Vehicle],
-  widths: [Length],
-) -> Bool {
-  every j in 0..vehicles.size {
-    every i in 0..j {
-      if are_too_close(vehicles[i], vehicles[j], rule, widths) { is_listed(pairs, i, j, rule.line) }
-    }
-  }
-}
-
-// Keeps just the earliest rule that each pair has been found to break. `places` says where two
-// vehicles are in `pairs`.
-type Findings { pairs: List<TooClose>, places: Map<(Size, Size), Size> }
-  claim every at, pair in @pairs { @places.get((pair.first, pair.second)) == at }
-  claim every ids, at in @places {
-    at < @pairs.size and (@pairs[at].first, @pairs[at].second) == ids
-  }
-
-fn Findings.new() -> Findings { Findings { pairs: [], places: Map() } }
-
-fn Findings.add_all(edit self, pairs: [TooClose]) {
-  claim every pair in @pairs { (old @pairs).has(pair) or pairs.has(pair) }
-  claim every pair in old @pairs { has_as_early(@pairs, pair) }
-  claim every pair in pairs { has_as_early(@pairs, pair) }
-
-  for pair in pairs {
-    if @places.get((pair.first, pair.second)) is some(at) {
-      if pair.rule_line < @pairs[at].rule_line { @pairs[at] = pair }
-    } else {
-      @places[(pair.first, pair.second)] = @pairs.size
-      @pairs.push(pair)
-    }
-  }
-}
-
-spec fn has_as_early(pairs: [TooClose], pair: TooClose) -> Bool {
-  any kept in pairs {
-    kept.first == pair.first and kept.second == pair.second and kept.rule_line <= pair.rule_line
-  }
-}
-
-spec fn has_no_pair_twice(pairs: [TooClose]) -> Bool {
-  every j in 0..pairs.size {
-    every i in 0..j {
-      pairs[i].first != pairs[j].first or pairs[i].second != pairs[j].second
-    }
-  }
-}
-
-pub fn find_too_close(deck: Deck, segregation: Table) -> List<TooClose> {
-  proved require has_widths_for(segregation, deck.vehicles)
-  spec widths = segregation.lane_widths
-  claim every pair in result {
-    any rule in segregation.rules { pair.breaks(rule, deck.vehicles, widths) }
-  }
-
-  claim every rule in segregation.rules { lists_all(result, rule, deck.vehicles, widths) }
-
-  // However many rules a pair breaks, it takes the memory of one.
-  claim has_no_pair_twice(result)
 
   rules = segregation.rules.filter(rule => rule.distances is not none)
-  if rules.is_empty() { return [] }
+  if rules.is_empty() { return }
 
   layout = Layout(deck.vehicles, segregation.lane_widths)
-  find_for_each_load(deck, layout, Aims(rules.map(rule => rarer_first(rule, layout)), layout))
+  all = Aims(rules.map(rule => rarer_first(rule, layout)), layout)
+  find_for_each_load(edit found, deck, layout, all)
+}
+
+// True if the findings are about this layout, and each rule is in their table, either way round.
+spec fn belong_together(found: Findings, layout: Layout, rules: [Rule]) -> Bool {
+  found.deck.vehicles == layout.vehicles
+    and found.segregation.lane_widths == layout.widths
+    and every rule in rules {
+      any written in found.segregation.rules {
+        written.names(rule.first, rule.second)
+          and written.line == rule.line
+          and written.distances == rule.distances
+      }
+    }
 }
 
 // Turns a rule so that the group with fewer vehicles does the searching, which is quicker.
@@ -108,24 +47,25 @@ fn rarer_first(rule: Rule, layout: Layout) -> Rule {
 }
 
 // Vehicles with the same load have the same aims, so those are only gathered once.
-fn find_for_each_load(deck: Deck, layout: Layout, all: Aims) -> List<TooClose> {
+fn find_for_each_load(edit found: Findings, deck: Deck, layout: Layout, all: Aims) {
   proved require layout.vehicles == deck.vehicles and all.are_for(layout)
-  claim are_real(result, layout, all.rules) and has_no_pair_twice(result)
-  claim every rule in all.rules { lists_all(result, rule, layout.vehicles, layout.widths) }
+  proved require belong_together(found, layout, all.rules)
+  claim found.extends(old found)
+  claim every rule in all.rules {
+    rule.distances is none or has_all(found.clashes, rule, layout.vehicles, layout.widths)
+  }
 
-  var found = Findings()
   by_load = items_by_load(deck.vehicles, layout).entry_list()
   for at, entry in by_load {
-    invariant are_real(found.pairs, layout, all.rules)
+    invariant found.extends(old found)
     invariant every done in by_load[..at] {
-      every a in done.value { has_searched(found.pairs, layout, a, all.rules) }
+      every a in done.value { has_searched(found.clashes, layout, a, all.rules) }
     }
 
     search_from(edit found, layout, entry.key, entry.value, all)
   }
 
-  prove every a in layout.items { has_searched(found.pairs, layout, a, all.rules) }
-  take found.pairs
+  prove every a in layout.items { has_searched(found.clashes, layout, a, all.rules) }
 }
 
 fn items_by_load(vehicles: [Vehicle], layout: Layout) -> Map<[Text], List<Item>> {
@@ -148,45 +88,42 @@ fn items_by_load(vehicles: [Vehicle], layout: Layout) -> Map<[Text], List<Item>>
   by_load
 }
 
-spec fn are_real(pairs: [TooClose], layout: Layout, rules: [Rule]) -> Bool {
-  every pair in pairs {
-    any rule in rules { pair.breaks(rule, layout.vehicles, layout.widths) }
-  }
-}
-
 // True if each breach is listed in which `a` has the rule's first group.
-spec fn has_searched(pairs: [TooClose], layout: Layout, a: Item, rules: [Rule]) -> Bool {
+spec fn has_searched(clashes: [Clash], layout: Layout, a: Item, rules: [Rule]) -> Bool {
   every rule in rules {
     every b in layout.items {
-      if is_breach(layout, a, b, rule)
+      if a.id < layout.vehicles.size
           and layout.vehicles[a.id].load.has(rule.first)
           and layout.vehicles[b.id].load.has(rule.second) {
-        is_listed(pairs, a.id, b.id, rule.line)
+        has_if_too_close(clashes, layout, a, b, rule)
       }
     }
   }
 }
 
+spec fn has_if_too_close(clashes: [Clash], layout: Layout, a: Item, b: Item, rule: Rule) -> Bool {
+  if not is_breach(layout, a, b, rule) { return true }
+  has_pair(clashes, layout.vehicles[min(a.id, b.id)], layout.vehicles[max(a.id, b.id)], rule.line)
+}
+
 fn search_from(edit found: Findings, layout: Layout, load: [Text], items: [Item], all: Aims) {
-  proved require all.are_for(layout) and are_real(found.pairs, layout, all.rules)
+  proved require all.are_for(layout) and belong_together(found, layout, all.rules)
   proved require every a in items {
     is_placed(a, layout.vehicles, layout.widths) and layout.vehicles[a.id].load.value == load
   }
 
-  claim are_real(found.pairs, layout, all.rules)
-  claim every pair in old found.pairs { has_as_early(found.pairs, pair) }
-  claim every a in items { has_searched(found.pairs, layout, a, all.rules) }
+  claim found.extends(old found)
+  claim every a in items { has_searched(found.clashes, layout, a, all.rules) }
 
   by_target = all.of_load(load)
   for target, aims in by_target {
-    invariant are_real(found.pairs, layout, all.rules)
-    invariant every pair in old found.pairs { has_as_early(found.pairs, pair) }
+    invariant found.extends(old found)
     invariant every done, searched in by_target {
       _rest.has(done)
-        or every a in items { has_searched(found.pairs, layout, a, rules_of(searched)) }
+        or every a in items { has_searched(found.clashes, layout, a, rules_of(searched)) }
     }
 
-    found.add_all(search(layout, items, all.targets[target].carriers, aims))
+    search(edit found, layout, items, all.targets[target].carriers, aims)
   }
 }
 
@@ -206,93 +143,85 @@ spec fn is_breach(layout: Layout, a: Item, b: Item, rule: Rule) -> Bool {
     and are_too_close(layout.vehicles[a.id], layout.vehicles[b.id], rule, layout.widths)
 }
 
-fn search(layout: Layout, items: [Item], others: Index, aims: [read Aim]) -> List<TooClose> {
+fn search(edit found: Findings, layout: Layout, items: [Item], others: Index, aims: [read Aim]) {
   spec rules = rules_of(aims)
+  proved require belong_together(found, layout, rules)
   proved require every a in items {
     is_placed(a, layout.vehicles, layout.widths)
       and every b in others.items { are_covered(layout, a, b, rules) }
   }
 
-  claim every pair in result {
-    any rule in rules { pair.breaks(rule, layout.vehicles, layout.widths) }
-  }
-
+  claim found.extends(old found)
   claim every a in items {
     every b in others.items {
-      every rule in rules {
-        if is_breach(layout, a, b, rule) { is_listed(result, a.id, b.id, rule.line) }
-      }
+      every rule in rules { has_if_too_close(found.clashes, layout, a, b, rule) }
     }
   }
 
   reach = joint_reach(aims)
-  var found = List<TooClose>()
-  for item in items { found += search_around(layout, item, reach, others, aims) }
-  found
+  for at, item in items {
+    invariant found.extends(old found)
+    invariant every a in items[..at] {
+      every b in others.items {
+        every rule in rules { has_if_too_close(found.clashes, layout, a, b, rule) }
+      }
+    }
+
+    search_around(edit found, layout, item, reach, others, aims)
+  }
 }
 
 fn search_around(
+  edit found: Findings,
   layout: Layout,
   a: Item,
   reach: Reach,
   others: Index,
   aims: [read Aim],
-) -> List<TooClose> {
+) {
   spec rules = rules_of(aims)
+  proved require belong_together(found, layout, rules)
   proved require is_placed(a, layout.vehicles, layout.widths) and is_reach_of(reach, rules)
   proved require every b in others.items { are_covered(layout, a, b, rules) }
-  claim every pair in result {
-    any rule in rules { pair.breaks(rule, layout.vehicles, layout.widths) }
-  }
-
+  claim found.extends(old found)
   claim every b in others.items {
-    every rule in rules {
-      if is_breach(layout, a, b, rule) { is_listed(result, a.id, b.id, rule.line) }
-    }
+    every rule in rules { has_if_too_close(found.clashes, layout, a, b, rule) }
   }
 
   prove every b in others.items { has_gaps(layout, a, b) } by { gaps_between_areas(layout, a, b) }
 
-  var found = List<TooClose>()
   near = others.within(reach, a.area)
   for at, other in near {
+    invariant found.extends(old found)
     invariant every b in near[..at] {
-      every rule in rules {
-        if is_breach(layout, a, b, rule) { is_listed(found, a.id, b.id, rule.line) }
-      }
+      every rule in rules { has_if_too_close(found.clashes, layout, a, b, rule) }
     }
 
-    if other.id != a.id { found.push(earliest_breach(layout, a, other, aims)) }
+    if other.id != a.id { add_pair(edit found, layout, a, other, aims) }
   }
-
-  found
 }
 
-fn earliest_breach(layout: Layout, a: Item, b: Item, aims: [read Aim]) -> TooClose {
+fn add_pair(edit found: Findings, layout: Layout, a: Item, b: Item, aims: [read Aim]) {
   spec rules = rules_of(aims)
-  proved require are_covered(layout, a, b, rules)
+  proved require belong_together(found, layout, rules) and are_covered(layout, a, b, rules)
 
   // A search only brings up vehicles that are too close, so a sound deck has no pairs to judge.
   proved require any rule in rules { is_breach(layout, a, b, rule) }
 
-  claim result.first == min(a.id, b.id) and result.second == max(a.id, b.id)
-  claim any rule in rules { result.breaks(rule, layout.vehicles, layout.widths) }
-  claim every rule in rules {
-    if is_breach(layout, a, b, rule) { result.rule_line <= rule.line }
-  }
+  claim found.extends(old found)
+  claim every rule in rules { has_if_too_close(found.clashes, layout, a, b, rule) }
 
+  proof gaps_between_areas(layout, a, b)
   gaps = a.area.gaps_to(b.area)
   rule = earliest_broken(aims, gaps) else panic("the pair breaks a rule")
-  TooClose {
-    first: min(a.id, b.id),
-    second: max(a.id, b.id),
-    rule_line: rule.line,
-    shortfall: Shortfall {
-      along: Metres.units(Int(gaps.along)),
-      across: Metres.units(Int(gaps.across)),
-      needed: rule.distances else panic("only rules with distances were kept"),
-    },
+  prove is_breach(layout, a, b, rule)
+  shortfall = Shortfall {
+    along: Metres.units(Int(gaps.along)),
+    across: Metres.units(Int(gaps.across)),
+    needed: rule.distances else panic("only rules with distances were kept"),
   }
+
+  found.add(min(a.id, b.id), max(a.id, b.id), rule.line, :too_close(shortfall))
 }
 
 // True if the two areas are as far apart as their vehicles.

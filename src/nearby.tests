@@ -1,3 +1,4 @@
+import ./deck { Length }
 import ./rulebook { Distances }
 import ./samples { vehicle }
 
@@ -11,9 +12,12 @@ fn too_close(
   lane_widths: [Length] = [3, 3, 2.999, 3, 3],
 ) -> List<Text> {
   deck = Deck(vehicles)
-  find_too_close(deck, Table { rules, lane_widths }).map(pair => {
-    names = "{deck.vehicles[pair.first].name} {deck.vehicles[pair.second].name}"
-    "{names} {pair.shortfall.along} {pair.shortfall.across} line {pair.rule_line}"
+  segregation = Table { rules, lane_widths }
+  var found = Findings(deck, segregation)
+  find_too_close(edit found, deck, segregation)
+  found.clashes.map(clash => {
+    :too_close(gaps) = clash.breach else panic("no plain rule was tried")
+    "{clash.first.name} {clash.second.name} {gaps.along} {gaps.across} line {clash.rule_line}"
   })
 }
 

@@ -1,22 +1,24 @@
 // Finds the neighbors that break a plain rule.
 import ./deck { Deck, Vehicle }
+import ./findings { Findings }
 import ./rulebook { Lookup, Rule, Table }
 import ./segregation { Clash, are_alongside, are_nose_to_tail, has_all, has_pair }
 
-pub fn find_neighbors(deck: Deck, segregation: Table) -> List<Clash> {
-  claim every clash in result { clash.is_among(deck.vehicles, segregation) }
+pub fn find_neighbors(edit found: Findings, deck: Deck, segregation: Table) {
+  proved require found.is_for(deck, segregation)
+  claim found.extends(old found)
   claim every rule in segregation.rules {
-    rule.distances is not none or has_all(result, rule, deck.vehicles, segregation.lane_widths)
+    rule.distances is not none
+      or has_all(found.clashes, rule, deck.vehicles, segregation.lane_widths)
   }
 
   plain = Lookup(segregation.rules.filter(rule => rule.distances is none))
-  find_nose_to_tail(deck, plain) + find_alongside(deck, plain)
+  find_nose_to_tail(edit found, deck, plain)
+  find_alongside(edit found, deck, plain)
 }
 
-spec fn is_covered(clash: Clash, vehicles: [Vehicle], rules: [Rule]) -> Bool {
-  vehicles.has(clash.first) and vehicles.has(clash.second) and any rule in rules {
-    rule.line == clash.rule_line and rule.covers(clash.first.load, clash.second.load)
-  }
+spec fn are_plain_rules_of(rules: [Rule], segregation: Table) -> Bool {
+  every rule in rules { segregation.rules.has(rule) and rule.distances is none }
 }
 
 spec fn has_if_covered(clashes: [Clash], a: Vehicle, b: Vehicle, rules: [Rule]) -> Bool {
@@ -25,69 +27,74 @@ spec fn has_if_covered(clashes: [Clash], a: Vehicle, b: Vehicle, rules: [Rule]) 
   }
 }
 
-fn find_nose_to_tail(deck: Deck, plain: Lookup) -> List<Clash> {
-  claim every clash in result {
-    is_covered(clash, deck.vehicles, plain.rules)
-      and clash.breach == :nose_to_tail
-      and are_nose_to_tail(clash.first, clash.second, deck.vehicles)
-  }
-
+fn find_nose_to_tail(edit found: Findings, deck: Deck, plain: Lookup) {
+  proved require found.deck.vehicles == deck.vehicles
+  proved require are_plain_rules_of(plain.rules, found.segregation)
+  claim found.extends(old found)
   claim every a in deck.vehicles {
     every b in deck.vehicles {
-      if are_nose_to_tail(a, b, deck.vehicles) { has_if_covered(result, a, b, plain.rules) }
+      if are_nose_to_tail(a, b, deck.vehicles) { has_if_covered(found.clashes, a, b, plain.rules) }
     }
   }
 
-  vehicles = deck.vehicles
-  var found = List<Clash>()
-  for at in 1..vehicles.size {
-    first = vehicles[at - 1]
-    second = vehicles[at]
+  for at in 1..deck.vehicles.size {
+    invariant found.extends(old found)
+    invariant every i in 1..at {
+      deck.vehicles[i - 1].lane != deck.vehicles[i].lane
+        or has_if_covered(found.clashes, deck.vehicles[i - 1], deck.vehicles[i], plain.rules)
+    }
+
+    first = deck.vehicles[at - 1]
+    second = deck.vehicles[at]
     if first.lane == second.lane and plain.earliest(first.load, second.load) is some(rule_line) {
-      found.push(Clash { first, second, rule_line, breach: :nose_to_tail })
+      found.add(at - 1, at, rule_line, :nose_to_tail)
     }
   }
-
-  found
 }
 
-fn find_alongside(deck: Deck, plain: Lookup) -> List<Clash> {
-  claim every clash in result {
-    is_covered(clash, deck.vehicles, plain.rules)
-      and clash.breach == :alongside
-      and are_alongside(clash.first, clash.second)
-  }
-
+fn find_alongside(edit found: Findings, deck: Deck, plain: Lookup) {
+  proved require found.deck.vehicles == deck.vehicles
+  proved require are_plain_rules_of(plain.rules, found.segregation)
+  claim found.extends(old found)
   claim every a in deck.vehicles {
     every b in deck.vehicles {
-      if are_alongside(a, b) { has_if_covered(result, a, b, plain.rules) }
+      if are_alongside(a, b) { has_if_covered(found.clashes, a, b, plain.rules) }
     }
   }
 
-  var found = List<Clash>()
-  for first in deck.vehicles {
-    beside = vehicles_alongside(deck, first)
-    for seen, second in beside {
-      invariant every b in beside[..seen] { has_if_covered(found, first, b, plain.rules) }
+  for at, first in deck.vehicles {
+    invariant found.extends(old found)
+    invariant every a in deck.vehicles[..at] {
+      every b in deck.vehicles {
+        if are_alongside(a, b) { has_if_covered(found.clashes, a, b, plain.rules) }
+      }
+    }
 
-      if plain.earliest(first.load, second.load) is some(rule_line) {
-        found.push(Clash { first, second, rule_line, breach: :alongside })
+    spec before = found
+    (start, end) = range_alongside(deck, first)
+    for other in start..end {
+      invariant found.extends(before)
+      invariant every b in deck.vehicles[start..other] {
+        has_if_covered(found.clashes, first, b, plain.rules)
+      }
+
+      if plain.earliest(first.load, deck.vehicles[other].load) is some(rule_line) {
+        found.add(at, other, rule_line, :alongside)
       }
     }
   }
-
-  found
 }
 
-// Returns the vehicles in the next lane that are level with any part of this one.
-fn vehicles_alongside(deck: Deck, vehicle: Vehicle) -> [Vehicle] {
-  claim every other in result { deck.vehicles.has(other) and are_alongside(vehicle, other) }
-  claim every other in deck.vehicles {
-    if are_alongside(vehicle, other) { result.has(other) }
+// Returns the start and end of the vehicles in the next lane that are level with any part of this
+// one.
+fn range_alongside(deck: Deck, vehicle: Vehicle) -> (Size, Size) {
+  claim result.0 <= result.1 <= deck.vehicles.size
+  claim every at, other in deck.vehicles {
+    are_alongside(vehicle, other) == (result.0 <= at < result.1)
   }
 
   lane = vehicle.lane + 1
   start = deck.vehicles.partition_point(other => (other.lane, other.rear) <= (lane, vehicle.front))
   end = deck.vehicles.partition_point(other => (other.lane, other.front) < (lane, vehicle.rear))
-  deck.vehicles[start..end]
+  (start, end)
 }

@@ -10,7 +10,7 @@ pub data Rule { first: Text, second: Text, line: Int, distances: Distances? = no
 // The lanes' widths are only there if a rule has distances.
 pub data Table { rules: List<Rule>, lane_widths: List<Length> = [] }
 
-spec fn Rule.names(self, a: Text, b: Text) -> Bool {
+pub spec fn Rule.names(self, a: Text, b: Text) -> Bool {
   (@first == a and @second == b) or (@first == b and @second == a)
 }
 

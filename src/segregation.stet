@@ -1,6 +1,6 @@
 // What it means for two vehicles to break a rule of the segregation table. clashes.stet finds the
 // pairs that do.
-import ./deck { Length, Metres, Vehicle, are_level, is_ahead }
+import ./deck { Length, Vehicle, are_level, is_ahead }
 import ./distances { Shortfall, are_too_close, gap_across, gap_along }
 import ./rulebook { Rule, Table }
 
@@ -75,9 +75,4 @@ pub spec fn has_no_pair_twice(clashes: [Clash]) -> Bool {
       clashes[i].first != clashes[j].first or clashes[i].second != clashes[j].second
     }
   }
-}
-
-// No two vehicles on a deck have the same lane and front, so this tells the pairs apart.
-pub fn Clash.places(self) -> (Bool, Size, Metres, Size, Metres) {
-  (@first.lane != @second.lane, @first.lane, @first.front, @second.lane, @second.front)
 }
