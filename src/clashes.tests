@@ -70,5 +70,5 @@ test "a pair that breaks rules of both kinds is listed once, for the earliest" {
   deck = Deck([load("fuel", 0, 0, 10), load("hay", 0, 12, 20)])
   expect find_clashes(deck, Table { rules, lane_widths: [3] }) is [only]
     and only.rule_line == 1
-    and (only.breach == :nose_to_tail) == (plain_line == 1)
+    and (only.kind == :nose_to_tail) == (plain_line == 1)
 }

@@ -2,7 +2,7 @@
 // both kinds, and this is the one place that keeps just the earliest.
 import ./deck { Deck, Metres }
 import ./rulebook { Table }
-import ./segregation { Breach, Clash, has_no_pair_twice, has_pair }
+import ./segregation { ClashKind, Clash, has_no_pair_twice, has_pair }
 
 // `positions` maps two vehicles' indexes in the deck to their pair's index in `clashes`.
 pub type Findings {
@@ -49,13 +49,13 @@ pub fn Findings.new(deck: Deck, segregation: Table) -> Findings {
 
 // Takes the vehicles by their indexes in the deck, so that a pair which is known already costs no
 // copies.
-pub fn Findings.add(edit self, first: Size, second: Size, rule_line: Int, breach: Breach) {
+pub fn Findings.add(edit self, first: Size, second: Size, rule_line: Int, kind: ClashKind) {
   proved require first < @deck.vehicles.size and second < @deck.vehicles.size
   proved require Clash {
     first: @deck.vehicles[first],
     second: @deck.vehicles[second],
     rule_line,
-    breach,
+    kind,
   }.is_among(@deck.vehicles, @segregation)
 
   claim @extends(old self)
@@ -67,11 +67,11 @@ pub fn Findings.add(edit self, first: Size, second: Size, rule_line: Int, breach
       first: @deck.vehicles[first],
       second: @deck.vehicles[second],
       rule_line,
-      breach,
+      kind,
     })
   } else if rule_line < @clashes[at].rule_line {
     @clashes[at].rule_line = rule_line
-    @clashes[at].breach = breach
+    @clashes[at].kind = kind
   }
 }
 

@@ -16,7 +16,7 @@ fn too_close(
   var found = Findings(deck, segregation)
   find_too_close(edit found, deck, segregation)
   found.clashes.map(clash => {
-    :too_close(gaps) = clash.breach else panic("no plain rule was tried")
+    :too_close(gaps) = clash.kind else panic("no plain rule was tried")
     "{clash.first.name} {clash.second.name} {gaps.along} {gaps.across} line {clash.rule_line}"
   })
 }

@@ -135,7 +135,7 @@ pub spec fn points_to(problem: Problem, fault: Fault, manifest: Manifest) -> Boo
 }
 
 spec fn cites_clash(problem: Problem, clash: Clash) -> Bool {
-  rule = if clash.breach is :too_close(shortfall) {
+  rule = if clash.kind is :too_close(shortfall) {
     ", but line "
       + signed_decimal(clash.rule_line)
       + " needs "
@@ -196,7 +196,7 @@ fn describe_clash(clash: Clash) -> Problem {
   vehicle = "{clash.second.name} ({load_text(clash.second)})"
   neighbor = "{clash.first.name} ({load_text(clash.first)}, line {clash.first.line})"
   rule = "line {clash.rule_line}"
-  message = match clash.breach {
+  message = match clash.kind {
     :nose_to_tail => "{vehicle} is nose to tail with {neighbor}, which {rule} forbids"
     :alongside => "{vehicle} is alongside {neighbor}, which {rule} forbids"
     :too_close(Shortfall { along, across, needed }) => {

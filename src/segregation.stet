@@ -28,17 +28,17 @@ pub spec fn breaks(
   }
 }
 
-pub type Breach = nose_to_tail | alongside | too_close(Shortfall)
+pub type ClashKind = nose_to_tail | alongside | too_close(Shortfall)
 
 // `first` is the one that's ahead, or in the earlier lane.
-pub data Clash { first: Vehicle, second: Vehicle, rule_line: Int, breach: Breach }
+pub data Clash { first: Vehicle, second: Vehicle, rule_line: Int, kind: ClashKind }
 
 // True if the two vehicles break the rule on that line, in the way that the clash says.
 pub spec fn Clash.is_among(self, vehicles: [Vehicle], segregation: Table) -> Bool {
   vehicles.has(@first) and vehicles.has(@second) and any rule in segregation.rules {
     rule.line == @rule_line
       and breaks(rule, @first, @second, vehicles, segregation.lane_widths)
-      and match @breach {
+      and match @kind {
         :nose_to_tail => rule.distances is none and are_nose_to_tail(@first, @second, vehicles)
         :alongside => rule.distances is none and are_alongside(@first, @second)
         :too_close(shortfall) => rule.distances == shortfall.needed

@@ -27,11 +27,8 @@ test "one fault doesn't hide another" {
     vehicle("b", 0, 5, 9, port: 0, group: "hay"),
     vehicle("c", 1, 0, 5, port: 0, group: "hay"),
   ]
-  expect faults_of(vehicles) is [
-    :trap(_),
-    :clash(Clash { breach: :nose_to_tail, .. }),
-    :clash(Clash { breach: :alongside, .. }),
-  ]
+  expect faults_of(vehicles)
+    is [:trap(_), :clash(Clash { kind: :nose_to_tail, .. }), :clash(Clash { kind: :alongside, .. })]
 }
 
 test "collisions are reported on their own" {

@@ -1,4 +1,4 @@
-// Finds the rectangles that are within reach of a given one, without trying them all.
+// Finds the vehicles whose footprints are within reach of a given area, without trying each one.
 import ./reach { Gaps, Reach }
 
 // The lanes' widths can add up to more than an Int holds.
@@ -32,26 +32,30 @@ spec fn Area.contains(self, other: Area) -> Bool {
   @front <= other.front and other.rear <= @rear and @left <= other.left and other.right <= @right
 }
 
-pub data Item { id: Size, area: Area }
+// The deck that a vehicle takes up. `id` is its index in the deck's vehicles.
+pub data Footprint { id: Size, area: Area }
 
-// The items from some index up to `end`, which all lie within `bounds`.
+// The footprints from some index up to `end`, which all lie within `bounds`.
 data Run { end: Size, bounds: Area }
 
-// A run starts at each item, so a search can skip to its end if it's out of reach.
-pub type Index { pub readonly items: List<Item>, runs: List<Run> }
-  claim @runs.size == @items.size
+// A run starts at each footprint, so a search can skip to its end if it's out of reach.
+pub type Index { pub readonly footprints: List<Footprint>, runs: List<Run> }
+  claim @runs.size == @footprints.size
   claim every at, run in @runs {
-    at < run.end <= @items.size and every i in at..run.end { run.bounds.contains(@items[i].area) }
+    at < run.end <= @footprints.size
+      and every i in at..run.end { run.bounds.contains(@footprints[i].area) }
   }
 
-pub fn Index.new(take items: List<Item>) -> Index {
-  claim is_permutation(result.items, old items)
+pub fn Index.new(take footprints: List<Footprint>) -> Index {
+  claim is_permutation(result.footprints, old footprints)
 
-  items.sort_with((a, b) => is_before_in_z_order(a.area, b.area))
+  footprints.sort_with((a, b) => is_before_in_z_order(a.area, b.area))
   var runs = List<Run>()
-  for at, end in run_ends(items.size) { runs.push(Run { end, bounds: bounds_of(items[at..end]) }) }
+  for at, end in run_ends(footprints.size) {
+    runs.push(Run { end, bounds: bounds_of(footprints[at..end]) })
+  }
 
-  Index { items, runs }
+  Index { footprints, runs }
 }
 
 // Compares two corners as if the bits of their coordinates were interleaved, so that neighbors in
@@ -63,8 +67,8 @@ fn is_before_in_z_order(a: Area, b: Area) -> Bool {
   if has_higher_bit_across { a.left < b.left } else { a.front < b.front }
 }
 
-// The runs make a binary tree. The first has every item, and each is its own first item followed
-// by two runs that halve the rest.
+// The runs make a binary tree. The first has every footprint, and each is its own first footprint
+// followed by two runs that halve the rest.
 fn run_ends(size: Size) -> List<Size> {
   claim result.size == size and every at, end in result { at < end <= size }
 
@@ -79,33 +83,36 @@ fn run_ends(size: Size) -> List<Size> {
   ends
 }
 
-fn bounds_of(items: [Item]) -> Area {
-  proved require not items.is_empty()
-  claim every item in items { result.contains(item.area) }
+fn bounds_of(footprints: [Footprint]) -> Area {
+  proved require not footprints.is_empty()
+  claim every footprint in footprints { result.contains(footprint.area) }
 
-  var bounds = items[0].area
-  for item in items {
+  var bounds = footprints[0].area
+  for footprint in footprints {
     bounds = Area {
-      front: min(bounds.front, item.area.front),
-      rear: max(bounds.rear, item.area.rear),
-      left: min(bounds.left, item.area.left),
-      right: max(bounds.right, item.area.right),
+      front: min(bounds.front, footprint.area.front),
+      rear: max(bounds.rear, footprint.area.rear),
+      left: min(bounds.left, footprint.area.left),
+      right: max(bounds.right, footprint.area.right),
     }
   }
 
   bounds
 }
 
-pub fn Index.within(self, reach: Reach, area: Area) -> List<Item> {
-  claim every item in result { @items.has(item) and reach.takes_in(area.gaps_to(item.area)) }
-  claim every item in @items {
-    if reach.takes_in(area.gaps_to(item.area)) { result.has(item) }
+pub fn Index.within(self, reach: Reach, area: Area) -> List<Footprint> {
+  claim every footprint in result {
+    @footprints.has(footprint) and reach.takes_in(area.gaps_to(footprint.area))
   }
 
-  var found = List<Item>(), at = 0
-  while at < @items.size {
+  claim every footprint in @footprints {
+    if reach.takes_in(area.gaps_to(footprint.area)) { result.has(footprint) }
+  }
+
+  var found = List<Footprint>(), at = 0
+  while at < @footprints.size {
     if @runs[at].bounds.is_within(reach, area) {
-      if @items[at].area.is_within(reach, area) { found.push(@items[at]) }
+      if @footprints[at].area.is_within(reach, area) { found.push(@footprints[at]) }
       at += 1
     } else {
       at = @runs[at].end

@@ -1,39 +1,42 @@
 // Where on the deck each cargo group is, with the lanes at their real widths.
-import ./areas { Area, Edge, Index, Item }
-import ./deck { Length, Vehicle }
+import ../deck { Length, Vehicle }
+import ../distances { gap_across, gap_along }
+import ./areas { Area, Edge, Footprint, Index }
 
-// `items` has one for each vehicle, whose index is its id. `carriers` lists the ids of those that
+// `footprints` has one for each vehicle, in the same order. `carriers` lists the ids of those that
 // carry each group.
 pub type Layout {
   pub readonly vehicles: ProofOnly<List<Vehicle>>,
   pub readonly widths: ProofOnly<List<Length>>,
-  pub readonly items: List<Item>,
+  pub readonly footprints: List<Footprint>,
   carriers: Carriers,
 }
-  claim @items.size == @vehicles.size
-  claim every id, item in @items { item.id == id and is_placed(item, @vehicles, @widths) }
+  claim @footprints.size == @vehicles.size
+  claim every id, footprint in @footprints {
+    footprint.id == id and is_placed(footprint, @vehicles, @widths)
+  }
   claim lists_carriers(@carriers, @vehicles)
 
 type Carriers = Map<Text, List<Size>>
 
 pub spec fn are_carriers(
-  items: [Item],
+  footprints: [Footprint],
   group: Text,
   vehicles: [Vehicle],
   widths: [Length],
 ) -> Bool {
-  (every item in items {
-    is_placed(item, vehicles, widths) and vehicles[item.id].load.has(group)
+  (every footprint in footprints {
+    is_placed(footprint, vehicles, widths) and vehicles[footprint.id].load.has(group)
   })
     and every id, vehicle in vehicles {
       if vehicle.load.has(group) {
-        any item in items { item.id == id }
+        any footprint in footprints { footprint.id == id }
       }
     }
 }
 
-pub spec fn is_placed(item: Item, vehicles: [Vehicle], widths: [Length]) -> Bool {
-  item.id < vehicles.size and is_area_of(item.area, vehicles[item.id], widths)
+pub spec fn is_placed(footprint: Footprint, vehicles: [Vehicle], widths: [Length]) -> Bool {
+  footprint.id < vehicles.size and is_area_of(footprint.area, vehicles[footprint.id], widths)
 }
 
 // A vehicle counts as being as wide as its lane.
@@ -55,7 +58,7 @@ spec fn width_up_to(lane: Int, widths: [Length]) -> Int {
   }
 }
 
-pub proof fn widths_between(low: Int, high: Int, widths: [Length]) {
+proof fn widths_between(low: Int, high: Int, widths: [Length]) {
   require 0 <= low <= high <= widths.size
   claim width_up_to(high, widths) - width_up_to(low, widths)
     == widths[low..high].sum(width => width.units)
@@ -69,7 +72,7 @@ pub fn Layout.new(vehicles: [Vehicle], widths: [Length]) -> Layout {
   claim result.vehicles == vehicles and result.widths == widths
 
   edges = lane_edges(widths)
-  var items = List<Item>(), carriers = Carriers()
+  var footprints = List<Footprint>(), carriers = Carriers()
   for id, vehicle in vehicles {
     area = Area {
       front: vehicle.front.units,
@@ -78,19 +81,19 @@ pub fn Layout.new(vehicles: [Vehicle], widths: [Length]) -> Layout {
       right: edges[vehicle.lane + 1],
     }
 
-    items.push(Item { id, area })
+    footprints.push(Footprint { id, area })
     add_carrier(edit carriers, vehicle.load, id)
   }
 
-  Layout { vehicles: proof_only(vehicles), widths: proof_only(widths), items, carriers }
+  Layout { vehicles: proof_only(vehicles), widths: proof_only(widths), footprints, carriers }
 }
 
 pub fn Layout.count(self, group: Text) -> Size { listed_under(@carriers, group).size }
 
 pub fn Layout.index_of(self, group: Text) -> Index {
-  claim are_carriers(result.items, group, @vehicles, @widths)
+  claim are_carriers(result.footprints, group, @vehicles, @widths)
 
-  Index(listed_under(@carriers, group).map(id => @items[id]))
+  Index(listed_under(@carriers, group).map(id => @footprints[id]))
 }
 
 fn listed_under(carriers: Carriers, group: Text) -> [Size] {
@@ -136,4 +139,22 @@ fn lane_edges(widths: [Length]) -> List<Edge> {
   var edges: List<Edge> = [0]
   for lane, width in widths { edges.push(edges[lane] + width.units) }
   edges
+}
+
+// True if the two areas are as far apart as their vehicles.
+pub spec fn has_gaps(layout: Layout, a: Footprint, b: Footprint) -> Bool {
+  gaps = a.area.gaps_to(b.area)
+  a.id < layout.vehicles.size
+    and b.id < layout.vehicles.size
+    and gaps.along == gap_along(layout.vehicles[a.id], layout.vehicles[b.id])
+    and gaps.across == gap_across(layout.vehicles[a.id], layout.vehicles[b.id], layout.widths)
+}
+
+pub proof fn gaps_between_areas(layout: Layout, a: Footprint, b: Footprint) {
+  require is_placed(a, layout.vehicles, layout.widths), is_placed(b, layout.vehicles, layout.widths)
+  claim has_gaps(layout, a, b)
+
+  low = min(layout.vehicles[a.id].lane, layout.vehicles[b.id].lane)
+  high = max(layout.vehicles[a.id].lane, layout.vehicles[b.id].lane)
+  if low < high { widths_between(low + 1, high, layout.widths) }
 }

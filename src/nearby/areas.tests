@@ -1,6 +1,6 @@
 import random
-import ./deck { Metres }
-import ./rulebook { Distances }
+import ../deck { Metres }
+import ../rulebook { Distances }
 
 fn random_area(edit rng: random.Rng) -> Area {
   front = rng.between(-5, 40)
@@ -8,17 +8,22 @@ fn random_area(edit rng: random.Rng) -> Area {
   Area { front, rear: front + rng.between(1, 12), left, right: left + rng.between(1, 12) }
 }
 
-test "a search finds what trying every item finds" (seed: u64, size: u8) {
-  var rng = random.new(seed), items = List<Item>()
-  for id in 0..Int(size) { items.push(Item { id, area: random_area(edit rng) }) }
+test "a search finds what trying every footprint finds" (seed: u64, size: u8) {
+  var rng = random.new(seed), footprints = List<Footprint>()
+  for id in 0..Int(size) {
+    footprints.push(Footprint { id, area: random_area(edit rng) })
+  }
+
   area = random_area(edit rng)
   rules = List.filled_by(rng.between(1, 4), _ => Distances {
     along: Metres.units(rng.between(1, 20)),
     across: Metres.units(rng.between(1, 20)),
   })
 
-  expect Index(items).within(Reach(rules), area).sorted_by(item => item.id)
-    == items.filter(item => rules.any(needed => area.gaps_to(item.area).fall_short_of(needed)))
+  expect Index(footprints).within(Reach(rules), area).sorted_by(footprint => footprint.id)
+    == footprints.filter(
+      footprint => rules.any(needed => area.gaps_to(footprint.area).fall_short_of(needed))
+    )
 }
 
 test "a gap is measured between the nearest sides, and is 0 if they touch or overlap" {
@@ -29,15 +34,17 @@ test "a gap is measured between the nearest sides, and is 0 if they touch or ove
 }
 
 // No answer depends on these two, so no claim would notice if they only made a search slow.
-test "each run halves what follows its first item" { expect run_ends(7) == [7, 4, 3, 4, 7, 6, 7] }
+test "each run halves what follows its first footprint" {
+  expect run_ends(7) == [7, 4, 3, 4, 7, 6, 7]
+}
 
-test "the items of a grid are listed a square at a time" {
-  var items = List<Item>()
+test "the footprints of a grid are listed a square at a time" {
+  var footprints = List<Footprint>()
   for id in 0..8 {
     front = id / 4
     left = id % 4
-    items.push(Item { id, area: Area { front, rear: front + 1, left, right: left + 1 } })
+    footprints.push(Footprint { id, area: Area { front, rear: front + 1, left, right: left + 1 } })
   }
 
-  expect Index(items).items.map(item => item.id) == [0, 1, 4, 5, 2, 3, 6, 7]
+  expect Index(footprints).footprints.map(footprint => footprint.id) == [0, 1, 4, 5, 2, 3, 6, 7]
 }

@@ -1,5 +1,5 @@
 // How far several rules with distances reach, taken together.
-import ./rulebook { Distances }
+import ../rulebook { Distances }
 
 // How far apart two things are, in millimetres.
 pub data Gaps { along: i128, across: i128 }
@@ -8,7 +8,9 @@ pub fn Gaps.fall_short_of(self, needed: Distances) -> Bool {
   @along < needed.along.units and @across < needed.across.units
 }
 
-spec fn covers(a: Distances, b: Distances) -> Bool { b.along <= a.along and b.across <= a.across }
+spec fn reaches_as_far(a: Distances, b: Distances) -> Bool {
+  b.along <= a.along and b.across <= a.across
+}
 
 // The steps make a staircase, on which each is shorter along the deck and longer across it. One
 // rectangle around them all would take in pairs that break no rule.
@@ -27,18 +29,18 @@ pub spec fn Reach.takes_in(self, gaps: Gaps) -> Bool {
   any step in @steps { gaps.fall_short_of(step) }
 }
 
-pub fn Reach.new(take all: List<Distances>) -> Reach {
-  claim every step in result.steps { (old all).has(step) }
-  claim every needed in old all {
-    any step in result.steps { covers(step, needed) }
+pub fn Reach.new(take needs: List<Distances>) -> Reach {
+  claim every step in result.steps { (old needs).has(step) }
+  claim every needed in old needs {
+    any step in result.steps { reaches_as_far(step, needed) }
   }
 
-  all.sort_with((a, b) => (a.along, a.across) < (b.along, b.across))
+  needs.sort_with((a, b) => (a.along, a.across) < (b.along, b.across))
   var steps = List<Distances>()
-  for at, needed in reverse all {
-    invariant every step in steps { all[at..].has(step) }
-    invariant every done in all[at..] {
-      any step in steps { covers(step, done) }
+  for at, needed in reverse needs {
+    invariant every step in steps { needs[at..].has(step) }
+    invariant every done in needs[at..] {
+      any step in steps { reaches_as_far(step, done) }
     }
 
     if steps.last() is some(last) and needed.across <= last.across { continue }
