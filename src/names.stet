@@ -20,6 +20,9 @@ pub fn key(name: Str) -> Text {
   }
 
   folded = unicode.name_key(unicode.words(shown).join(" "))
+
+  // with_plain_i only changes an ı or a dot, which few names have. The rest skip it, to save
+  // normalizing them twice more.
   if folded.is_ascii() or folded.chars.all(char => char != 'ı' and char != dot_above) {
     return folded
   }

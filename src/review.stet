@@ -1,7 +1,8 @@
 // Takes a manifest from its bytes to its verdict, and uses no ports.
+import ./consistency { has_mistake, is_consistent }
 import ./deck { Vehicle }
 import ./grammar { lines_of, lines_with, unreadable_lines, words_on }
-import ./manifest { Manifest, all_groups_declared, has_bad_name, has_good_names }
+import ./manifest { Manifest }
 import ./problems { Problem, Rejected, blames }
 import ./report { is_printout, points_to }
 import ./syntax { Draft }
@@ -20,8 +21,7 @@ pub spec fn is_sequence_for(text: Text, input: [u8]) -> Bool {
 }
 
 spec fn Approved.is_right_for(self, draft: Draft) -> Bool {
-  has_good_names(draft)
-    and all_groups_declared(draft)
+  is_consistent(draft)
     and @manifest.is_true_to(draft)
     and is_safe(@manifest.vehicles, @manifest.rules)
     and is_permutation(@sequence, @manifest.vehicles)
@@ -39,8 +39,8 @@ pub spec fn are_errors_in(problems: [Problem], input: [u8]) -> Bool {
 }
 
 spec fn are_errors_of(problems: [Problem], draft: Draft) -> Bool {
-  if not has_good_names(draft) {
-    return every place: Int? { blames(problems, place) == has_bad_name(draft, place) }
+  if not is_consistent(draft) {
+    return every place: Int? { blames(problems, place) == has_mistake(draft, place) }
   }
 
   any resolved: Manifest {
@@ -82,12 +82,12 @@ fn approve(draft: Draft) -> Approved fails Rejected {
 }
 
 // The harm would be an ambulance that waits its usual turn because of a typing slip. A manifest
-// only passes with good names, and then each urgent line's is on a vehicle's line too, byte for
-// byte.
+// only passes if it's consistent, and then each urgent line's name is on a vehicle's line too, byte
+// for byte.
 pub proof fn no_urgent_name_is_misspelled(input: [u8], draft: Draft, line: Int) {
   spec lines = lines_of(input)
 
-  require draft.is_read_from(input), has_good_names(draft)
+  require draft.is_read_from(input), is_consistent(draft)
   require lines_with("urgent", lines, lines.size).has(line)
 
   claim words_on(lines, line) is some([_, name])
@@ -95,7 +95,7 @@ pub proof fn no_urgent_name_is_misspelled(input: [u8], draft: Draft, line: Int) 
       words_on(lines, other) is some([_, declared, ..]) and declared == name
     }
 
-  prove not has_bad_name(draft, line)
+  prove not has_mistake(draft, line)
   urgent = draft.urgent.first_where(urgent => urgent.line == line) else return
   entry = draft.vehicles.first_where(entry => entry.name == urgent.name) else return
   prove lines_with("vehicle", lines, lines.size).has(entry.line)
@@ -116,9 +116,9 @@ pub proof fn a_text_has_one_draft(input: [u8], a: Draft, b: Draft) {
 }
 
 pub proof fn a_draft_has_one_plan(draft: Draft, a: Manifest, b: Manifest) {
-  require has_good_names(draft), a.is_true_to(draft), b.is_true_to(draft)
+  require is_consistent(draft), a.is_true_to(draft), b.is_true_to(draft)
   claim a.vehicles == b.vehicles and a.urgent == b.urgent
   claim is_safe(a.vehicles, a.rules) == is_safe(b.vehicles, b.rules)
 
-  manifest.good_names_are_distinct(draft)
+  consistency.ports_and_lanes_are_distinct(draft)
 }
