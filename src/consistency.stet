@@ -46,14 +46,15 @@ pub proof fn no_group_is_guessed(draft: Draft) {
 
 pub proof fn ports_and_lanes_are_distinct(draft: Draft) {
   require is_consistent(draft)
-  claim are_distinct(draft.ports) and are_distinct(draft.lanes)
+  claim are_distinct(draft.ports) and are_distinct(draft.lane_declarations())
 
   prove every at, port in draft.ports {
     not is_badly_declared(draft, port.line) and not is_declared_earlier(draft.ports, at)
   }
 
-  prove every at, lane in draft.lanes {
-    not is_badly_declared(draft, lane.line) and not is_declared_earlier(draft.lanes, at)
+  prove every at, lane in draft.lane_declarations() {
+    not is_badly_declared(draft, lane.line)
+      and not is_declared_earlier(draft.lane_declarations(), at)
   }
 }
 

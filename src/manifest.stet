@@ -5,12 +5,12 @@ import ./consistency/widths { needs_widths }
 import ./deck { Length, Vehicle }
 import ./problems { Rejected, blames }
 import ./rulebook { Table }
-import ./syntax { Declaration, Draft, Entry }
+import ./syntax { Declaration, Draft, Entry, Lane }
 
 // A vehicle's port and lane are indexes into these lists.
 pub data Manifest {
   ports: List<Declaration>,
-  lanes: List<Declaration>,
+  lanes: List<Lane>,
   rules: Table,
   vehicles: List<Vehicle>,
   urgent: List<Text>,  // The name on each `urgent` line, in line order.
@@ -46,7 +46,7 @@ pub fn resolve(draft: Draft) -> Manifest fails Rejected {
   prove every entry in draft.vehicles { not has_mistake(draft, entry.line) }
   prove every lane in draft.lanes { not has_mistake(draft, lane.line) }
   rules = Table { rules: draft.rules, lane_widths: lane_widths(draft) }
-  urgent = draft.urgent.map(declaration => declaration.name)
+  urgent = draft.urgent.map(mention => mention.name)
   Manifest { ports: draft.ports, lanes: draft.lanes, rules, vehicles: vehicles_of(draft), urgent }
 }
 
@@ -56,20 +56,20 @@ spec fn stands_for(vehicle: Vehicle, entry: Entry, draft: Draft) -> Bool {
     and vehicle.load.value == entry.load
     and vehicle.front == entry.front
     and vehicle.rear == entry.rear
-    and is_declared_at(draft.lanes, vehicle.lane, entry.lane)
+    and is_declared_at(draft.lane_declarations(), vehicle.lane, entry.lane)
     and is_declared_at(draft.ports, vehicle.port, entry.port)
 }
 
 fn vehicles_of(draft: Draft) -> List<Vehicle> {
   proved require every entry in draft.vehicles {
-    declares(draft.ports, entry.port) and declares(draft.lanes, entry.lane)
+    declares(draft.ports, entry.port) and declares(draft.lane_declarations(), entry.lane)
   }
 
   claim result.size == draft.vehicles.size
   claim every at in 0..result.size { stands_for(result[at], draft.vehicles[at], draft) }
 
   ports = index_by_name(draft.ports)
-  lanes = index_by_name(draft.lanes)
+  lanes = index_by_name(draft.lane_declarations())
   draft.vehicles.map(entry => Vehicle {
     name: entry.name,
     line: entry.line,

@@ -8,8 +8,14 @@ import ./problems { Problem, Rejected }
 import ./rulebook { Distances, Rule }
 import ./words { Unreadable }
 
-// Only a lane can have a width.
-pub data Declaration { name: Text, line: Int, width: Length? = none }
+pub data Declaration { name: Text, line: Int }
+
+pub data Lane { name: Text, line: Int, width: Length? = none }
+
+// A use of a name, which some other line has to declare.
+pub data Mention { name: Text, line: Int }
+
+pub fn Mention.new(name: Text, line: Int) -> Mention { Mention { name, line } }
 
 pub data Entry {
   name: Text,
@@ -24,11 +30,19 @@ pub data Entry {
 // Each list is in the order of the manifest's lines.
 pub data Draft {
   ports: List<Declaration> = [],
-  lanes: List<Declaration> = [],
+  lanes: List<Lane> = [],
   groups: List<Declaration> = [],
   rules: List<Rule> = [],
   vehicles: List<Entry> = [],
-  urgent: List<Declaration> = [],  // Each declares that the vehicle it names is urgent.
+  urgent: List<Mention> = [],
+}
+
+pub fn Draft.lane_declarations(self) -> List<Declaration> {
+  @lanes.map(lane => Declaration { name: lane.name, line: lane.line })
+}
+
+pub fn Draft.vehicle_declarations(self) -> List<Declaration> {
+  @vehicles.map(entry => Declaration { name: entry.name, line: entry.line })
 }
 
 table Keyword | form: Str               | extra: Str? {
@@ -48,9 +62,11 @@ pub spec fn Draft.is_read_from(self, input: [u8]) -> Bool {
 
 spec fn Draft.has_lines_up_to(self, lines: [List<u8>], last: Int) -> Bool {
   are_declared(@ports, "port", lines, last)
-    and are_declared(@lanes, "lane", lines, last)
     and are_declared(@groups, "group", lines, last)
-    and are_declared(@urgent, "urgent", lines, last)
+    and @lanes.map(lane => lane.line) == lines_with("lane", lines, last)
+    and (every lane in @lanes { lane.is_on_its_line(lines) })
+    and @urgent.map(urgent => urgent.line) == lines_with("urgent", lines, last)
+    and (every urgent in @urgent { has_just_the_name(lines, urgent.line, urgent.name) })
     and @rules.map(rule => rule.line) == lines_with("segregate", lines, last)
     and (every rule in @rules { is_on_its_line(rule, lines) })
     and @vehicles.map(entry => entry.line) == lines_with("vehicle", lines, last)
@@ -58,13 +74,21 @@ spec fn Draft.has_lines_up_to(self, lines: [List<u8>], last: Int) -> Bool {
 }
 
 spec fn are_declared(items: [Declaration], keyword: [u8], lines: [List<u8>], last: Int) -> Bool {
-  items.map(item => item.line) == lines_with(keyword, lines, last) and every item in items {
-    words_on(lines, item.line) is some(words) and match item.width {
-      none => words.size == 2 and words[1] == item.name
-      some(width) =>
-        words.size == 4 and words[1] == item.name and millimetres(words[3]) == width.units
-    }
-  }
+  items.map(item => item.line) == lines_with(keyword, lines, last)
+    and every item in items { has_just_the_name(lines, item.line, item.name) }
+}
+
+// True if the name is all that follows the line's keyword.
+spec fn has_just_the_name(lines: [List<u8>], line: Int, name: Text) -> Bool {
+  words_on(lines, line) is some(words) and words.size == 2 and words[1] == name
+}
+
+spec fn Lane.is_on_its_line(self, lines: [List<u8>]) -> Bool {
+  width = @width else return has_just_the_name(lines, @line, @name)
+  words_on(lines, @line) is some(words)
+    and words.size == 4
+    and words[1] == @name
+    and millimetres(words[3]) == width.units
 }
 
 spec fn is_on_its_line(rule: Rule, lines: [List<u8>]) -> Bool {
@@ -136,9 +160,9 @@ fn Draft.add(edit self, statement: [Text], line: Int) fails Unreadable {
   match statement {
     [] => {}
     ["port", name] => @ports.push(Declaration { name, line })
-    ["lane", name] => @lanes.push(Declaration { name, line })
+    ["lane", name] => @lanes.push(Lane { name, line })
     ["lane", name, "width", width] =>
-      @lanes.push(Declaration { name, line, width: read_length("width", width) })
+      @lanes.push(Lane { name, line, width: read_length("width", width) })
     ["group", name] => {
       check_group_name(name)
       @groups.push(Declaration { name, line })
@@ -157,7 +181,7 @@ fn Draft.add(edit self, statement: [Text], line: Int) fails Unreadable {
       (front, rear) = read_extent(position, length)
       @vehicles.push(Entry { name, line, lane, front, rear, port, load })
     }
-    ["urgent", name] => @urgent.push(Declaration { name, line })
+    ["urgent", name] => @urgent.push(Mention { name, line })
     [keyword, ..] => fail Unreadable { message: expected_form(keyword) }
   }
 }

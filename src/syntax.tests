@@ -16,7 +16,7 @@ test "each kind of line is read, with its line number" {
   input = "port Coll\n\nlane A\ngroup hay # dry\nsegregate hay fuel\n{placed("1.25", "16.5")}"
   expect parse(input) == Draft {
     ports: [Declaration { name: "Coll", line: 1 }],
-    lanes: [Declaration { name: "A", line: 3 }],
+    lanes: [Lane { name: "A", line: 3 }],
     groups: [Declaration { name: "hay", line: 4 }],
     rules: [Rule { first: "hay", second: "fuel", line: 5 }],
     vehicles: [
@@ -63,7 +63,7 @@ test "a vehicle needs each of its parts, and nothing more" {
 }
 
 test "a lane may have a width, which is written like a length" {
-  expect parse("lane A width 2.5").lanes == [Declaration { name: "A", line: 1, width: 2.5 }]
+  expect parse("lane A width 2.5").lanes == [Lane { name: "A", line: 1, width: 2.5 }]
   expect errors("lane A width 0.000\nlane B width 3m\nlane C 3") == [
     "1: the width has to be more than 0",
     `2: can't read the width "3m": write metres to at most 3 decimals, as in 16.5`,
@@ -86,7 +86,7 @@ test "a rule gives both distances or neither, and each is written like a length"
 
 test "an urgent line has exactly one name" {
   expect parse("urgent Vet\nurgent \"Fire 1\" # hurry").urgent
-    == [Declaration { name: "Vet", line: 1 }, Declaration { name: "Fire 1", line: 2 }]
+    == [Mention { name: "Vet", line: 1 }, Mention { name: "Fire 1", line: 2 }]
   expect errors(each("urgent", "urgent # Vet", "urgent Doctor Vet", "urgent Vet width 3"))
     == ["1: expected `urgent NAME`, with quotes around any name that has spaces"]
 }

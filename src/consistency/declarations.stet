@@ -7,12 +7,9 @@ import ../syntax { Declaration, Draft }
 pub spec fn is_badly_declared(draft: Draft, place: Int?) -> Bool {
   line = place else return draft.ports.is_empty() or draft.lanes.is_empty()
   declares_again(draft.ports, line)
-    or declares_again(draft.lanes, line)
+    or declares_again(draft.lane_declarations(), line)
     or declares_again(draft.groups, line)
-    or declares_again(
-      draft.vehicles.map(entry => Declaration { name: entry.name, line: entry.line }),
-      line,
-    )
+    or declares_again(draft.vehicle_declarations(), line)
 }
 
 pub fn find_bad_declarations(draft: Draft) -> List<Problem> {
@@ -29,13 +26,9 @@ pub fn find_bad_declarations(draft: Draft) -> List<Problem> {
 
   problems
     + find_declared_again("port", draft.ports)
-    + find_declared_again("lane", draft.lanes)
+    + find_declared_again("lane", draft.lane_declarations())
     + find_declared_again("cargo group", draft.groups)
-    + find_declared_again("vehicle", vehicle_declarations(draft))
-}
-
-pub fn vehicle_declarations(draft: Draft) -> List<Declaration> {
-  draft.vehicles.map(entry => Declaration { name: entry.name, line: entry.line })
+    + find_declared_again("vehicle", draft.vehicle_declarations())
 }
 
 // True if the line declares a name that an earlier one did, however it was typed.

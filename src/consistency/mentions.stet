@@ -1,7 +1,6 @@
 // The rule that every name that a line uses is declared, with just that spelling.
 import ../problems { Problem, blames }
-import ../syntax { Declaration, Draft, Entry }
-import ./declarations { vehicle_declarations }
+import ../syntax { Declaration, Draft, Entry, Mention }
 import ./repeats { distinct_groups }
 
 pub spec fn declares(declarations: [Declaration], name: Text) -> Bool {
@@ -15,7 +14,9 @@ pub spec fn is_declared_at(declarations: [Declaration], at: Int, name: Text) -> 
 // True if the line names a port, a lane, a group or a vehicle that's never declared.
 pub spec fn uses_undeclared(draft: Draft, line: Int) -> Bool {
   draft.vehicles.any(entry => entry.line == line and not declares(draft.ports, entry.port))
-    or draft.vehicles.any(entry => entry.line == line and not declares(draft.lanes, entry.lane))
+    or draft.vehicles.any(
+      entry => entry.line == line and not declares(draft.lane_declarations(), entry.lane)
+    )
     or uses_undeclared_group(draft, line)
     or uses_undeclared_vehicle(draft, line)
 }
@@ -26,9 +27,9 @@ pub fn find_undeclared(draft: Draft) -> List<Problem> {
   }
 
   ports = index_by_name(draft.ports)
-  lanes = index_by_name(draft.lanes)
-  undeclared("port", ports, draft.vehicles.map(entry => (entry.port, entry.line)))
-    + undeclared("lane", lanes, draft.vehicles.map(entry => (entry.lane, entry.line)))
+  lanes = index_by_name(draft.lane_declarations())
+  undeclared("port", ports, draft.vehicles.map(entry => Mention(entry.port, entry.line)))
+    + undeclared("lane", lanes, draft.vehicles.map(entry => Mention(entry.lane, entry.line)))
     + undeclared_groups(draft)
     + undeclared_vehicles(draft)
 }
@@ -54,23 +55,27 @@ fn undeclared_groups(draft: Draft) -> List<Problem> {
   groups = index_by_name(draft.groups)
   with_two_groups = draft.rules.filter(rule => rule.second != rule.first)
   undeclared("cargo group", groups, groups_carried(draft.vehicles))
-    + undeclared("cargo group", groups, draft.rules.map(rule => (rule.first, rule.line)))
-    + undeclared("cargo group", groups, with_two_groups.map(rule => (rule.second, rule.line)))
+    + undeclared("cargo group", groups, draft.rules.map(rule => Mention(rule.first, rule.line)))
+    + undeclared(
+      "cargo group",
+      groups,
+      with_two_groups.map(rule => Mention(rule.second, rule.line)),
+    )
 }
 
 // Returns each group of each load once, with its vehicle's line.
-fn groups_carried(entries: [Entry]) -> List<(Text, Int)> {
+fn groups_carried(entries: [Entry]) -> List<Mention> {
   claim every mention in result {
-    any entry in entries { entry.line == mention.1 and entry.load.has(mention.0) }
+    any entry in entries { entry.line == mention.line and entry.load.has(mention.name) }
   }
 
   claim every entry in entries {
-    every group in entry.load { result.has((group, entry.line)) }
+    every group in entry.load { result.has(Mention(group, entry.line)) }
   }
 
-  var mentions = List<(Text, Int)>()
+  var mentions = List<Mention>()
   for entry in entries {
-    mentions += distinct_groups(entry.load).map(group => (group, entry.line))
+    mentions += distinct_groups(entry.load).map(group => Mention(group, entry.line))
   }
 
   mentions
@@ -89,20 +94,21 @@ fn undeclared_vehicles(draft: Draft) -> List<Problem> {
 
   // Most manifests have no use for an index of all their vehicles.
   if draft.urgent.is_empty() { return [] }
-  vehicles = index_by_name(vehicle_declarations(draft))
-  undeclared("vehicle", vehicles, draft.urgent.map(urgent => (urgent.name, urgent.line)))
+  vehicles = index_by_name(draft.vehicle_declarations())
+  undeclared("vehicle", vehicles, draft.urgent)
 }
 
-fn undeclared(kind: Str, index: Map<Text, Size>, mentions: [(Text, Int)]) -> List<Problem> {
-  claim result.is_empty() == every mention in mentions { index.has(mention.0) }
+fn undeclared(kind: Str, index: Map<Text, Size>, mentions: [Mention]) -> List<Problem> {
+  claim result.is_empty() == every mention in mentions { index.has(mention.name) }
   claim every place: Int? {
     blames(result, place)
-      == any mention in mentions { place == mention.1 and not index.has(mention.0) }
+      == any mention in mentions { place == mention.line and not index.has(mention.name) }
   }
 
-  mentions
-    .filter(((name, _)) => not index.has(name))
-    .map(((name, line)) => Problem { line, message: "the {kind} \"{name}\" is never declared" })
+  mentions.filter(mention => not index.has(mention.name)).map(mention => Problem {
+    line: mention.line,
+    message: "the {kind} \"{mention.name}\" is never declared",
+  })
 }
 
 pub fn index_by_name(declarations: [Declaration]) -> Map<Text, Size> {
