@@ -11,7 +11,7 @@ import ./syntax { Declaration, Draft, Entry, Lane }
 pub data Manifest {
   ports: List<Declaration>,
   lanes: List<Lane>,
-  rules: Table,
+  segregation: Table,
   vehicles: List<Vehicle>,
   urgent: List<Text>,  // The name on each `urgent` line, in line order.
 }
@@ -24,8 +24,8 @@ pub spec fn Manifest.has_places_for(self, vehicles: [Vehicle]) -> Bool {
 pub spec fn Manifest.is_true_to(self, draft: Draft) -> Bool {
   @ports == draft.ports
     and @lanes == draft.lanes
-    and @rules.rules == draft.rules
-    and are_widths_of(@rules.lane_widths, draft)
+    and @segregation.rules == draft.rules
+    and are_widths_of(@segregation.lane_widths, draft)
     and @urgent == draft.urgent.map(urgent => urgent.name)
     and @vehicles.size == draft.vehicles.size
     and every at in 0..@vehicles.size { stands_for(@vehicles[at], draft.vehicles[at], draft) }
@@ -45,9 +45,15 @@ pub fn resolve(draft: Draft) -> Manifest fails Rejected {
 
   prove every entry in draft.vehicles { not has_mistake(draft, entry.line) }
   prove every lane in draft.lanes { not has_mistake(draft, lane.line) }
-  rules = Table { rules: draft.rules, lane_widths: lane_widths(draft) }
+  segregation = Table { rules: draft.rules, lane_widths: lane_widths(draft) }
   urgent = draft.urgent.map(mention => mention.name)
-  Manifest { ports: draft.ports, lanes: draft.lanes, rules, vehicles: vehicles_of(draft), urgent }
+  Manifest {
+    ports: draft.ports,
+    lanes: draft.lanes,
+    segregation,
+    vehicles: vehicles_of(draft),
+    urgent,
+  }
 }
 
 spec fn stands_for(vehicle: Vehicle, entry: Entry, draft: Draft) -> Bool {

@@ -158,7 +158,7 @@ spec fn cites(problem: Problem, vehicle: Vehicle, other: Vehicle, ending: [u8]) 
 
 pub fn describe(manifest: Manifest, fault: Fault) -> Problem {
   proved require manifest.has_places_for(manifest.vehicles)
-  proved require is_real(fault, manifest.vehicles, manifest.rules)
+  proved require is_real(fault, manifest.vehicles, manifest.segregation)
   claim points_to(result, fault, manifest)
 
   match fault {

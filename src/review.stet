@@ -23,7 +23,7 @@ pub spec fn is_sequence_for(text: Text, input: [u8]) -> Bool {
 spec fn Approved.is_right_for(self, draft: Draft) -> Bool {
   is_consistent(draft)
     and @manifest.is_true_to(draft)
-    and is_safe(@manifest.vehicles, @manifest.rules)
+    and is_safe(@manifest.vehicles, @manifest.segregation)
     and is_permutation(@sequence, @manifest.vehicles)
     and can_be_driven(@sequence)
     and is_in_turn(@sequence, @manifest.urgent)
@@ -49,9 +49,10 @@ spec fn are_errors_of(problems: [Problem], draft: Draft) -> Bool {
 }
 
 spec fn are_faults_of(problems: [Problem], resolved: Manifest) -> Bool {
-  not is_safe(resolved.vehicles, resolved.rules) and every problem in problems {
+  not is_safe(resolved.vehicles, resolved.segregation) and every problem in problems {
     any fault: Fault {
-      is_real(fault, resolved.vehicles, resolved.rules) and points_to(problem, fault, resolved)
+      is_real(fault, resolved.vehicles, resolved.segregation)
+        and points_to(problem, fault, resolved)
     }
   }
 }
@@ -74,7 +75,7 @@ fn approve(draft: Draft) -> Approved fails Rejected {
   }
 
   resolved = manifest.resolve(draft)
-  sequence = unloading.sequence(resolved.vehicles, resolved.rules, resolved.urgent) catch e {
+  sequence = unloading.sequence(resolved.vehicles, resolved.segregation, resolved.urgent) catch e {
     fail Rejected.in_line_order(e.faults.map(fault => report.describe(resolved, fault)))
   }
 
@@ -118,7 +119,7 @@ pub proof fn a_text_has_one_draft(input: [u8], a: Draft, b: Draft) {
 pub proof fn a_draft_has_one_plan(draft: Draft, a: Manifest, b: Manifest) {
   require is_consistent(draft), a.is_true_to(draft), b.is_true_to(draft)
   claim a.vehicles == b.vehicles and a.urgent == b.urgent
-  claim is_safe(a.vehicles, a.rules) == is_safe(b.vehicles, b.rules)
+  claim is_safe(a.vehicles, a.segregation) == is_safe(b.vehicles, b.segregation)
 
   consistency.ports_and_lanes_are_distinct(draft)
 }
