@@ -32,6 +32,15 @@ pub spec fn none_collide(vehicles: [Vehicle]) -> Bool {
   }
 }
 
+// True if the ferry never has to go back to a port, and each vehicle has a clear lane at its turn.
+pub spec fn can_be_driven(sequence: [Vehicle]) -> Bool {
+  every later in 0..sequence.size {
+    every turn in 0..later {
+      sequence[turn].port <= sequence[later].port and not is_ahead(sequence[later], sequence[turn])
+    }
+  }
+}
+
 // The vehicles are listed lane by lane, and each lane from its exit. No two of them collide.
 pub type Deck { pub readonly vehicles: List<Vehicle> }
   claim every j in 0..@vehicles.size {

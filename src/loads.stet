@@ -1,6 +1,7 @@
 // The rule that a vehicle may not itself carry two groups that the table segregates.
 import ./deck { Vehicle }
-import ./rulebook { Lookup, Rule }
+import ./lookup { Lookup }
+import ./rulebook { Rule }
 
 // A rule that names one group twice is only about two vehicles.
 pub spec fn carries_both(vehicle: Vehicle, rule: Rule) -> Bool {

@@ -1,7 +1,8 @@
 // Finds the neighbors that break a plain rule.
 import ./deck { Deck, Vehicle }
 import ./findings { Findings }
-import ./rulebook { Lookup, Rule, Table }
+import ./lookup { Lookup }
+import ./rulebook { Rule, Table }
 import ./segregation { Clash, are_alongside, are_nose_to_tail, has_all, has_pair }
 
 pub fn find_neighbors(edit found: Findings, deck: Deck, segregation: Table) {

@@ -1,11 +1,11 @@
 // Puts an unloading sequence, or a plan's faults, into words.
 import unicode
-import ./deck { Metres, Vehicle }
+import ./deck { Metres, Vehicle, can_be_driven }
 import ./distances { Shortfall }
 import ./manifest { Manifest }
 import ./problems { Problem }
 import ./segregation { Clash }
-import ./unloading { Fault, can_be_driven, is_real }
+import ./unloading { Fault, is_real }
 
 const columns: List<unicode.Align> = [:right, :left, :left, :right, :left]
 

@@ -1,12 +1,12 @@
 // Takes a manifest from its bytes to its verdict, and uses no ports.
 import ./consistency { has_mistake, is_consistent }
-import ./deck { Vehicle }
+import ./deck { Vehicle, can_be_driven }
 import ./grammar { lines_of, lines_with, unreadable_lines, words_on }
 import ./manifest { Manifest }
 import ./problems { Problem, Rejected, blames }
 import ./report { is_printout, points_to }
 import ./syntax { Draft }
-import ./unloading { Fault, can_be_driven, is_real, is_safe }
+import ./unloading { Fault, is_real, is_safe }
 import ./urgency { is_in_turn }
 
 data Approved { manifest: Manifest, sequence: List<Vehicle> }

@@ -5,6 +5,12 @@ pub spec fn traps(blocker: Vehicle, vehicle: Vehicle) -> Bool {
   is_ahead(blocker, vehicle) and blocker.port > vehicle.port
 }
 
+pub spec fn none_trapped(vehicles: [Vehicle]) -> Bool {
+  every a in vehicles {
+    every b in vehicles { not traps(a, b) }
+  }
+}
+
 pub data Trap { vehicle: Vehicle, blocker: Vehicle }
 
 pub spec fn Trap.is_among(self, vehicles: [Vehicle]) -> Bool {

@@ -1,11 +1,11 @@
 // Judges a loading plan by every rule, and puts a safe one's vehicles in unloading order.
 import ./clashes
-import ./deck { Collision, Deck, Metres, Vehicle, is_ahead, none_collide }
+import ./deck { Collision, Deck, Metres, Vehicle, can_be_driven, none_collide }
 import ./distances { gap_across, has_widths_for }
 import ./loads { BadLoad, carries_both }
 import ./rulebook { Rule, Table }
 import ./segregation { Clash, breaks }
-import ./trapping { Trap, traps }
+import ./trapping { Trap, none_trapped }
 import ./urgency { is_in_turn }
 
 pub type Fault = collision(Collision) | trap(Trap) | load(BadLoad) | clash(Clash)
@@ -17,12 +17,6 @@ pub spec fn is_safe(vehicles: [Vehicle], segregation: Table) -> Bool {
     and none_trapped(vehicles)
     and are_loads_allowed(vehicles, segregation)
     and is_segregated(vehicles, segregation)
-}
-
-pub spec fn none_trapped(vehicles: [Vehicle]) -> Bool {
-  every a in vehicles {
-    every b in vehicles { not traps(a, b) }
-  }
 }
 
 spec fn are_loads_allowed(vehicles: [Vehicle], segregation: Table) -> Bool {
@@ -45,15 +39,6 @@ pub spec fn is_real(fault: Fault, vehicles: [Vehicle], segregation: Table) -> Bo
     :trap(trap) => trap.is_among(vehicles)
     :load(bad) => bad.is_among(vehicles, segregation.rules)
     :clash(clash) => clash.is_earliest_among(vehicles, segregation)
-  }
-}
-
-// True if the ferry never has to go back to a port, and each vehicle has a clear lane at its turn.
-pub spec fn can_be_driven(sequence: [Vehicle]) -> Bool {
-  every later in 0..sequence.size {
-    every turn in 0..later {
-      sequence[turn].port <= sequence[later].port and not is_ahead(sequence[later], sequence[turn])
-    }
   }
 }
 

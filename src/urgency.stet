@@ -2,8 +2,8 @@
 // another, so each takes along those that are ahead of it in its lane.
 //
 // `urgent` has the names of the urgent vehicles, most pressing first.
-import ./deck { Deck, Metres, Vehicle, is_ahead, none_collide }
-import ./unloading { can_be_driven, none_trapped }
+import ./deck { Deck, Metres, Vehicle, can_be_driven, is_ahead, none_collide }
+import ./trapping { none_trapped }
 
 // True if `other` can't be off at their port until `vehicle` is.
 spec fn waits_for(other: Vehicle, vehicle: Vehicle) -> Bool {
