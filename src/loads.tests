@@ -7,8 +7,7 @@ fn lines_broken_by(load: [Text]) -> List<Int> {
     Rule { first: "paint", second: "bleach", line: 3 },
     Rule { first: "fuel", second: "hay", line: 4 },
   ]
-  find_bad_loads([Vehicle { ..vehicle("a", 0, 0, 5), load: Frozen.of(load.list()) }], rules)
-    .map(bad => bad.rule_line)
+  find_bad_loads([vehicle("a", 0, 0, 5, load: load)], rules).map(bad => bad.rule_line)
 }
 
 test "any two groups of a load count, in either order" {

@@ -1,16 +1,6 @@
 import random
 import unicode
-
-const header = "port Coll\nport Tiree\nlane A\nlane B\ngroup hay\n"
-
-fn errors(input: Str) -> List<Text> {
-  draft = syntax.parse(input) catch _ { panic("the test's manifest can't be read") }
-  _ = resolve(draft) catch e {
-    return e.problems.map(problem => "{problem.line else 0}: {problem.message}")
-  }
-
-  []
-}
+import ./samples { errors, header }
 
 test "ports and lanes are numbered as they're declared, even after their use" {
   manifest = resolve(syntax.parse("vehicle V lane B at 0 length 5 to Tiree cargo hay\n{header}"))
@@ -127,11 +117,12 @@ test "two names are repeats just when they read the same, however they're typed"
     ("group", "cargo group", ""),
     ("vehicle", "vehicle", "lane A at 0 length 5 to Coll cargo hay"),
   )
+  other_rest = rest.replace("lane A", "lane B")  // So that two vehicles don't overlap.
   for a in readings {
     for b in readings {
       first = retyped(a, edit rng)
       second = retyped(b, edit rng)
-      found = errors("{header}{keyword} \"{first}\" {rest}\n{keyword} \"{second}\" {rest}")
+      found = errors("{header}{keyword} \"{first}\" {rest}\n{keyword} \"{second}\" {other_rest}")
       if a == b {
         expect found == ["7: the {kind} \"{second}\" is already declared on line 6"]
       } else {

@@ -1,6 +1,6 @@
 import ./deck { Length }
 import ./rulebook { Distances }
-import ./samples { vehicle }
+import ./samples { carrier_of, vehicle }
 
 fn apart(first: Str, second: Str, along: Length, across: Length, line: Int = 7) -> Rule {
   Rule { first, second, line, distances: Distances { along, across } }
@@ -21,58 +21,60 @@ fn too_close(
   })
 }
 
-// Makes a vehicle that's named after its cargo group.
-fn load(group: Str, lane: Size, front: Metres, rear: Metres) -> Vehicle {
-  vehicle(group, lane, front, rear, group: group)
-}
-
 test "the distance along is enough when it's met exactly, at either end" {
   rules = [apart("fuel", "hay", 6, 3)]
-  fuel = load("fuel", 0, 20, 30)
-  expect too_close([fuel, load("hay", 0, 36, 40), load("hay", 1, 0, 14)], rules).is_empty()
-  expect too_close([fuel, load("hay", 0, 35.999, 40)], rules) == ["fuel hay 5.999 0.000 line 7"]
-  expect too_close([fuel, load("hay", 1, 0, 14.001)], rules) == ["fuel hay 5.999 0.000 line 7"]
+  fuel = carrier_of("fuel", 0, 20, 30)
+  expect too_close([fuel, carrier_of("hay", 0, 36, 40), carrier_of("hay", 1, 0, 14)], rules)
+    .is_empty()
+  expect too_close([fuel, carrier_of("hay", 0, 35.999, 40)], rules)
+    == ["fuel hay 5.999 0.000 line 7"]
+  expect too_close([fuel, carrier_of("hay", 1, 0, 14.001)], rules)
+    == ["fuel hay 5.999 0.000 line 7"]
 }
 
 test "the distance across counts the lanes between, and neither vehicle's own" {
   rules = [apart("fuel", "hay", 6, 3)]
-  expect too_close([load("fuel", 0, 0, 9), load("hay", 2, 0, 9)], rules).is_empty()
-  expect too_close([load("fuel", 3, 0, 9), load("hay", 1, 4, 5)], rules)
+  expect too_close([carrier_of("fuel", 0, 0, 9), carrier_of("hay", 2, 0, 9)], rules).is_empty()
+  expect too_close([carrier_of("fuel", 3, 0, 9), carrier_of("hay", 1, 4, 5)], rules)
     == ["hay fuel 0.000 2.999 line 7"]
 }
 
 test "vehicles in between never help" {
   vehicles = [
-    load("hay", 0, 0, 10),
-    load("car", 0, 10, 12),
-    load("car", 1, 0, 30),
-    load("fuel", 2, 12, 20),
+    carrier_of("hay", 0, 0, 10),
+    carrier_of("car", 0, 10, 12),
+    carrier_of("car", 1, 0, 30),
+    carrier_of("fuel", 2, 12, 20),
   ]
   expect too_close(vehicles, [apart("fuel", "hay", 6, 6)]) == ["hay fuel 2.000 3.000 line 7"]
 }
 
 test "a vehicle is never too close to itself" {
-  expect too_close([load("gas", 0, 0, 10)], [apart("gas", "gas", 6, 3)]).is_empty()
+  expect too_close([carrier_of("gas", 0, 0, 10)], [apart("gas", "gas", 6, 3)]).is_empty()
 }
 
 test "each rule on two groups is judged by its own two distances" {
   rules = [apart("fuel", "hay", 48, 3, line: 1), apart("fuel", "hay", 6, 12, line: 2)]
-  fuel = load("fuel", 0, 0, 10)
-  expect too_close([fuel, load("hay", 2, 16, 20)], rules).is_empty()
-  expect too_close([fuel, load("hay", 2, 15, 20)], rules) == ["fuel hay 5.000 3.000 line 2"]
-  expect too_close([fuel, load("hay", 1, 15, 20)], rules) == ["fuel hay 5.000 0.000 line 1"]
+  fuel = carrier_of("fuel", 0, 0, 10)
+  expect too_close([fuel, carrier_of("hay", 2, 16, 20)], rules).is_empty()
+  expect too_close([fuel, carrier_of("hay", 2, 15, 20)], rules) == ["fuel hay 5.000 3.000 line 2"]
+  expect too_close([fuel, carrier_of("hay", 1, 15, 20)], rules) == ["fuel hay 5.000 0.000 line 1"]
 }
 
 test "the widths may add up to more than any one measure can be" {
   most: Length = 9223372036854775.807
-  vehicles = [load("fuel", 0, 0, 1), load("fuel", 2, 0, 1), load("hay", 4, most - 1, most)]
+  vehicles = [
+    carrier_of("fuel", 0, 0, 1),
+    carrier_of("fuel", 2, 0, 1),
+    carrier_of("hay", 4, most - 1, most),
+  ]
   expect too_close(vehicles, [apart("fuel", "hay", most, most)], [most, most, most, 1, most])
     == ["fuel hay 9223372036854773.807 1.000 line 7"]
 }
 
 test "a pair is found once, however many rules it breaks" {
-  a = Vehicle { ..vehicle("a", 0, 0, 5), load: Frozen.of(["a0", "a1"]) }
-  b = Vehicle { ..vehicle("b", 1, 0, 5), load: Frozen.of(["b0", "b1"]) }
+  a = vehicle("a", 0, 0, 5, load: ["a0", "a1"])
+  b = vehicle("b", 1, 0, 5, load: ["b0", "b1"])
   rules = [
     apart("a1", "b0", 48, 48, line: 1),
     apart("a0", "b0", 48, 48, line: 2),
@@ -84,10 +86,10 @@ test "a pair is found once, however many rules it breaks" {
 
 test "a load keeps as far from a group as the rules on its own groups say" {
   rules = [apart("fuel", "hay", 48, 3, line: 1), apart("hay", "paint", 6, 12, line: 2)]
-  hay = [load("hay", 1, 30, 40), load("hay", 3, 0, 10), load("hay", 3, 30, 40)]
-  fuel = load("fuel", 0, 0, 10)
+  hay = [carrier_of("hay", 1, 30, 40), carrier_of("hay", 3, 0, 10), carrier_of("hay", 3, 30, 40)]
+  fuel = carrier_of("fuel", 0, 0, 10)
   expect too_close(hay + [fuel], rules) == ["fuel hay 20.000 0.000 line 1"]
-  expect too_close(hay + [load("paint", 0, 0, 10)], rules) == ["paint hay 0.000 5.999 line 2"]
-  expect too_close(hay + [Vehicle { ..fuel, load: Frozen.of(["paint", "fuel"]) }], rules).sorted()
+  expect too_close(hay + [carrier_of("paint", 0, 0, 10)], rules) == ["paint hay 0.000 5.999 line 2"]
+  expect too_close(hay + [vehicle("fuel", 0, 0, 10, load: ["paint", "fuel"])], rules).sorted()
     == ["fuel hay 0.000 5.999 line 2", "fuel hay 20.000 0.000 line 1"]
 }

@@ -1,28 +1,12 @@
-const header = """
-  port Coll
-  port "Port Ellen"
-  port Tiree
-  lane A
-  lane B
-  group cars
-  group fuel
-  group hay
-  segregate fuel hay
-  """
-
-// The vehicles begin on line 10.
-fn verdict(vehicles: [Str]) -> Text {
-  review("{header}\n{vehicles.join("\n")}") catch e {
-    e.problems.map(problem => "{problem.line else 0}: {problem.message}").join("\n")
-  }
-}
+import ./samples { errors, manifest_with }
 
 test "the sequence lists every port, and numbers the vehicles that leave there" {
-  expect verdict([
+  input = manifest_with([
     `vehicle Tanker lane A at 100 length 12 to Tiree cargo fuel`,
     `vehicle "SK21 ABC" lane B at 0 length 4.284 to Coll cargo cars`,
     `vehicle Van lane A at 10.50 length 6 to Coll cargo cars`,
-  ]) == """
+  ])
+  expect review(input) == """
     Coll: 2 vehicles
       1.  Van       lane A  10.5 m  cars
       2.  SK21 ABC  lane B     0 m  cars
@@ -38,10 +22,11 @@ test "the sequence lists every port, and numbers the vehicles that leave there" 
 // The proofs stop at the rows that are given to unicode.format_table.
 test "a wide or very long name is printed whole, and the columns still line up" {
   long = "x".repeat(300)
-  printed = verdict([
+  input = manifest_with([
     "vehicle 干草 lane A at 0 length 5 to Coll cargo hay",
     "vehicle {long} lane A at 1234.567 length 5 to Coll cargo cars",
   ])
+  printed = review(input)
   expect printed.lines()[1..3] == [
     "  1.  干草{" ".repeat(296)}  lane A         0 m  hay",
     "  2.  {long}  lane A  1234.567 m  cars",
@@ -49,82 +34,81 @@ test "a wide or very long name is printed whole, and the columns still line up" 
 }
 
 test "faults are given in line order, and name the other lines that are involved" {
-  expect verdict([
+  input = manifest_with([
     "vehicle Bales lane B at 11 length 1 to Coll cargo hay",
     "vehicle Straw lane A at 20 length 8 to Coll cargo hay",
     "vehicle Tanker lane A at 0 length 12 to Tiree cargo fuel",
-  ]) == """
-    10: Bales (hay) is alongside Tanker (fuel, line 12), which line 9 forbids
-    11: Straw (for Coll) is trapped behind Tanker (for Tiree, line 12)
-    11: Straw (hay) is nose to tail with Tanker (fuel, line 12), which line 9 forbids
-    """
+  ])
+  expect errors(input) == [
+    "10: Bales (hay) is alongside Tanker (fuel, line 12), which line 9 forbids",
+    "11: Straw (for Coll) is trapped behind Tanker (for Tiree, line 12)",
+    "11: Straw (hay) is nose to tail with Tanker (fuel, line 12), which line 9 forbids",
+  ]
 }
 
 test "of repeated rules the earliest is cited, whichever way round they're written" {
-  expect verdict([
+  input = manifest_with([
     "vehicle Straw lane A at 0 length 8 to Coll cargo hay",
     "vehicle Tanker lane A at 8 length 12 to Coll cargo fuel",
     "vehicle Bales lane B at 8 length 1 to Coll cargo hay",
     "segregate hay fuel",
     "segregate fuel hay",
-  ]) == """
-    11: Tanker (fuel) is nose to tail with Straw (hay, line 10), which line 9 forbids
-    12: Bales (hay) is alongside Tanker (fuel, line 11), which line 9 forbids
-    """
+  ])
+  expect errors(input) == [
+    "11: Tanker (fuel) is nose to tail with Straw (hay, line 10), which line 9 forbids",
+    "12: Bales (hay) is alongside Tanker (fuel, line 11), which line 9 forbids",
+  ]
 }
 
 test "a collision gives both vehicles' extents" {
-  expect verdict([
+  input = manifest_with([
     "vehicle Car lane A at 5.5 length 4 to Coll cargo cars",
     "vehicle Van lane A at 0 length 6 to Coll cargo cars",
-  ]) == "10: Car (5.5 m to 9.5 m) overlaps Van (0 m to 6 m, line 11) in lane A"
+  ])
+  expect errors(input) == ["10: Car (5.5 m to 9.5 m) overlaps Van (0 m to 6 m, line 11) in lane A"]
 }
 
 test "a vehicle that can't be read doesn't make neighbors of the two around it" {
-  expect verdict([
+  input = manifest_with([
     "vehicle Tanker lane A at 0 length 12 to Coll cargo fuel",
     "vehicle Car lane A at 12 length 0 to Coll cargo cars",
     "vehicle Straw lane A at 20 length 8 to Coll cargo hay",
-  ]) == "11: the length has to be more than 0"
+  ])
+  expect errors(input) == ["11: the length has to be more than 0"]
 }
 
 test "a group that reads the same as another doesn't escape its rule" {
-  expect verdict([
+  input = manifest_with([
     "group fuel\u{200b}",
     "vehicle Tanker lane A at 0 length 12 to Coll cargo fuel\u{200b}",
     "vehicle Straw lane A at 12 length 8 to Coll cargo hay",
-  ]) == "10: the cargo group \"fuel\u{200b}\" is already declared on line 7"
+  ])
+  expect errors(input) == ["10: the cargo group \"fuel\u{200b}\" is already declared on line 7"]
 }
 
 test "a lane that reads the same as another doesn't hide a trapped vehicle" {
-  expect verdict([
+  input = manifest_with([
     "lane \"Port side\"",
     "lane \"Port\u{a0}side\"",
     "vehicle Van lane \"Port side\" at 0 length 6 to Tiree cargo cars",
     "vehicle Car lane \"Port\u{a0}side\" at 6 length 4 to Coll cargo cars",
-  ]) == "11: the lane \"Port\u{a0}side\" is already declared on line 10"
+  ])
+  expect errors(input) == ["11: the lane \"Port\u{a0}side\" is already declared on line 10"]
 }
 
 test "a lane whose name can't be seen doesn't keep its neighbors apart" {
-  expect verdict([
+  input = manifest_with([
     "lane \u{a0}",
     "lane C",
     "vehicle Tanker lane B at 0 length 12 to Coll cargo fuel",
     "vehicle Straw lane C at 0 length 8 to Coll cargo hay",
-  ]) == "10: a word has only invisible characters, such as U+00A0"
+  ])
+  expect errors(input) == ["10: a word has only invisible characters, such as U+00A0"]
 }
 
 test "the sequence never lists a vehicle whose name can't be seen" {
-  expect verdict(["vehicle \u{200b} lane A at 0 length 4 to Coll cargo cars"])
-    == "10: a word has only invisible characters, such as U+200B"
-}
-
-fn errors(input: Str) -> List<Text> {
-  _ = review(input) catch e {
-    return e.problems.map(problem => "{problem.line else 0}: {problem.message}")
-  }
-
-  []
+  input = manifest_with(["vehicle \u{200b} lane A at 0 length 4 to Coll cargo cars"])
+  expect errors(input) == ["10: a word has only invisible characters, such as U+200B"]
 }
 
 test "any group of one load counts against any of the other" {
@@ -398,28 +382,29 @@ test "an urgent vehicle is still segregated" {
 }
 
 test "an urgent vehicle can still be trapped" {
-  expect verdict([
+  input = manifest_with([
     "vehicle Van lane A at 0 length 6 to Tiree cargo cars",
     "vehicle Vet lane A at 6 length 4 to Coll cargo cars",
     "urgent Vet",
-  ]) == "11: Vet (for Coll) is trapped behind Van (for Tiree, line 10)"
+  ])
+  expect errors(input) == ["11: Vet (for Coll) is trapped behind Van (for Tiree, line 10)"]
 }
 
 test "an urgent vehicle is never told to drive through the one ahead of it" {
-  expect verdict([
+  input = manifest_with([
     "vehicle Post lane A at 0 length 5 to Coll cargo cars",
     "vehicle Bus lane B at 0 length 12 to Coll cargo cars",
     "vehicle Ambulance lane B at 13 length 6 to Coll cargo cars",
     "vehicle Taxi lane B at 20 length 4 to Coll cargo cars",
     "urgent Ambulance",
-  ]).lines()[..5]
-    == [
-      "Coll: 4 vehicles",
-      "  1.  Bus        lane B   0 m  cars",
-      "  2.  Ambulance  lane B  13 m  cars",
-      "  3.  Post       lane A   0 m  cars",
-      "  4.  Taxi       lane B  20 m  cars",
-    ]
+  ])
+  expect review(input).lines()[..5] == [
+    "Coll: 4 vehicles",
+    "  1.  Bus        lane B   0 m  cars",
+    "  2.  Ambulance  lane B  13 m  cars",
+    "  3.  Post       lane A   0 m  cars",
+    "  4.  Taxi       lane B  20 m  cars",
+  ]
 }
 
 const plus_inside = "a group's name can't have a + inside it; write a mixed load as GROUP + GROUP"
@@ -453,8 +438,8 @@ test "a group can't be named to print just like a forbidden load" {
 }
 
 test "a load that's written without its spaces is an undeclared group" {
-  expect verdict(["vehicle Tanker lane A at 0 length 5 to Coll cargo fuel+cars"])
-    == `10: the cargo group "fuel+cars" is never declared`
+  input = manifest_with(["vehicle Tanker lane A at 0 length 5 to Coll cargo fuel+cars"])
+  expect errors(input) == [`10: the cargo group "fuel+cars" is never declared`]
 }
 
 test "a + may end a group's name or be anywhere in another, and an accent makes a new name" {

@@ -1,12 +1,5 @@
 import random
-
-fn errors(input: Str) -> List<Text> {
-  _ = parse(input) catch e {
-    return e.problems.map(problem => "{problem.line else 0}: {problem.message}")
-  }
-
-  []
-}
+import ./samples { errors, header }
 
 fn placed(position: Str, length: Str) -> Text {
   "vehicle V lane A at {position} length {length} to Coll cargo hay"
@@ -69,8 +62,8 @@ test "a lane may have a width, which is written like a length" {
     `2: can't read the width "3m": write metres to at most 3 decimals, as in 16.5`,
     "3: expected `lane NAME`, with quotes around any name that has spaces, and `width METRES` may follow",
   ]
-  expect errors(each("lane A width", "lane A width 3 4", "port A width 3", "group A width 3")).size
-    == 1
+  line = each("lane A width", "lane A width 3 4", "port A width 3", "group A width 3")
+  expect errors(line) is [only] and only.starts_with("1: expected `")
 }
 
 test "a rule gives both distances or neither, and each is written like a length" {
@@ -122,7 +115,7 @@ test "a distance is never rounded or guessed" {
 }
 
 test "a vehicle has some length, and a rear that can be measured" {
-  expect errors(placed("0", "0.001")).is_empty()
+  expect errors(header + placed("0", "0.001")).is_empty()
   expect errors(placed("0", "0.000")) == ["1: the length has to be more than 0"]
   expect errors(placed("9000000000000000", "9000000000000000"))
     == ["1: the position and the length add up to too much"]

@@ -23,15 +23,15 @@ test "vehicles leave port by port, then lane by lane, then from the exit" {
 
 test "one fault doesn't hide another" {
   vehicles = [
-    vehicle("a", 0, 0, 5, port: 1, group: "fuel"),
-    vehicle("b", 0, 5, 9, port: 0, group: "hay"),
-    vehicle("c", 1, 0, 5, port: 0, group: "hay"),
+    vehicle("a", 0, 0, 5, port: 1, load: ["fuel"]),
+    vehicle("b", 0, 5, 9, port: 0, load: ["hay"]),
+    vehicle("c", 1, 0, 5, port: 0, load: ["hay"]),
   ]
   expect faults_of(vehicles)
     is [:trap(_), :clash(Clash { kind: :nose_to_tail, .. }), :clash(Clash { kind: :alongside, .. })]
 }
 
 test "collisions are reported on their own" {
-  vehicles = [vehicle("a", 0, 0, 5, port: 1, group: "fuel"), vehicle("b", 0, 4, 9, group: "hay")]
+  vehicles = [vehicle("a", 0, 0, 5, port: 1, load: ["fuel"]), vehicle("b", 0, 4, 9, load: ["hay"])]
   expect faults_of(vehicles) is [:collision(_)]
 }
