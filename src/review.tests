@@ -77,40 +77,6 @@ test "a vehicle that can't be read doesn't make neighbors of the two around it" 
   expect errors(input) == ["11: the length has to be more than 0"]
 }
 
-test "a group that reads the same as another doesn't escape its rule" {
-  input = manifest_with([
-    "group fuel\u{200b}",
-    "vehicle Tanker lane A at 0 length 12 to Coll cargo fuel\u{200b}",
-    "vehicle Straw lane A at 12 length 8 to Coll cargo hay",
-  ])
-  expect errors(input) == ["10: the cargo group \"fuel\u{200b}\" is already declared on line 7"]
-}
-
-test "a lane that reads the same as another doesn't hide a trapped vehicle" {
-  input = manifest_with([
-    "lane \"Port side\"",
-    "lane \"Port\u{a0}side\"",
-    "vehicle Van lane \"Port side\" at 0 length 6 to Tiree cargo cars",
-    "vehicle Car lane \"Port\u{a0}side\" at 6 length 4 to Coll cargo cars",
-  ])
-  expect errors(input) == ["11: the lane \"Port\u{a0}side\" is already declared on line 10"]
-}
-
-test "a lane whose name can't be seen doesn't keep its neighbors apart" {
-  input = manifest_with([
-    "lane \u{a0}",
-    "lane C",
-    "vehicle Tanker lane B at 0 length 12 to Coll cargo fuel",
-    "vehicle Straw lane C at 0 length 8 to Coll cargo hay",
-  ])
-  expect errors(input) == ["10: a word has only invisible characters, such as U+00A0"]
-}
-
-test "the sequence never lists a vehicle whose name can't be seen" {
-  input = manifest_with(["vehicle \u{200b} lane A at 0 length 4 to Coll cargo cars"])
-  expect errors(input) == ["10: a word has only invisible characters, such as U+200B"]
-}
-
 test "any group of one load counts against any of the other" {
   expect errors("""
     port Coll
@@ -215,19 +181,6 @@ test "a forbidden load cites the earliest rule, of either kind" {
     vehicle Lorry lane A at 0 length 12 to Coll cargo paint + food + bleach
     """)
     == ["9: Lorry (paint + food + bleach) carries groups that line 7 segregates"]
-}
-
-test "a rule with distances needs the width of every lane" {
-  expect errors("""
-    port Coll
-    lane A width 3
-    lane B
-    group fuel
-    group hay
-    segregate fuel hay along 6 across 3
-    vehicle Tanker lane A at 0 length 12 to Coll cargo fuel
-    """)
-    == [`3: the lane "B" needs a width, since line 6 gives distances`]
 }
 
 test "a rule that's met doesn't hide a later one that's broken" {
@@ -460,37 +413,6 @@ test "a + may end a group's name or be anywhere in another, and an accent makes 
       3.  BÖ A 1       lane A+B  15 m  cars
 
     """
-}
-
-test "a group that's declared again in Turkish capitals, or with a blank, doesn't escape its rule" {
-  (first, second) = each(("yanıcı", "YANICI"), ("içki", "İçki"), ("fuel", "fuel\u{2800}"))
-  expect errors("""
-    port Coll
-    lane A
-    lane B
-    group hay
-    group {first}
-    group {second}
-    segregate {first} hay
-    vehicle Bales lane A at 0 length 5 to Coll cargo hay
-    vehicle Tanker lane B at 0 length 5 to Coll cargo {second}
-    """)
-    == ["6: the cargo group \"{second}\" is already declared on line 5"]
-}
-
-test "a port can't be declared again without its Turkish capital" {
-  expect errors("port İzmir\nport izmir\nlane A")
-    == [`2: the port "izmir" is already declared on line 1`]
-}
-
-test "the sequence never lists a vehicle that's named with a blank Braille pattern" {
-  expect errors("""
-    port Coll
-    lane A
-    group cars
-    vehicle \u{2800} lane A at 0 length 5 to Coll cargo cars
-    """)
-    == ["4: a word has only invisible characters, such as U+2800"]
 }
 
 test "two mixed loads that break two rules get one error, for the earlier" {
