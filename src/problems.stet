@@ -9,9 +9,12 @@ pub spec fn blames(problems: [Problem], place: Int?) -> Bool {
   any problem in problems { problem.line == place }
 }
 
-pub fn Rejected.in_line_order(problems: [Problem]) -> Rejected {
-  claim is_permutation(result.problems, problems)
-  claim every place: Int? { blames(result.problems, place) == blames(problems, place) }
+pub fn Rejected.in_line_order(take problems: List<Problem>) -> Rejected {
+  claim is_permutation(result.problems, old problems)
+  claim every place: Int? {
+    blames(result.problems, place) == blames(old problems, place)
+  }
 
-  Rejected { problems: problems.sorted_by(problem => problem.line else 0) }
+  problems.sort_by(problem => problem.line else 0)
+  Rejected { problems }
 }

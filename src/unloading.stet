@@ -76,7 +76,9 @@ fn find_faults(deck: Deck, segregation: Table) -> List<Fault> {
     + loads.find_bad_loads(deck.vehicles, segregation.rules).map(bad => Fault.load(bad))
 
   // There can be many clashes for each vehicle, so they're moved and not copied.
-  for clash in take clashes.find_clashes(deck, segregation) { faults.push(:clash(clash)) }
+  found = clashes.find_clashes(deck, segregation)
+  faults.reserve(found.size)
+  for clash in take found { faults.push(:clash(clash)) }
   faults
 }
 
