@@ -8,14 +8,14 @@
    rule as neighbors, whether nose to tail or alongside in adjoining lanes, however little they
    overlap. They break a rule with distances by being closer than it allows, however many vehicles
    or lanes lie between them.
-3. Every group of a mixed load counts, against other vehicles and within its own. So a manifest never
-   passes with a mixed load declared as one group, by a `+` inside its name.
+3. Every group of a mixed load counts, against other vehicles and within its own. So a manifest
+   never passes with a mixed load declared as one group, by a `+` inside its name.
 4. No line is skipped or guessed at. A manifest never passes with a line that can't be read, a cargo
    group that the table doesn't declare, or a misspelled name on an `urgent` line.
 5. A manifest never passes with a name that has only spaces and invisible characters, or one that's
    declared twice. Two names are the same if they differ only in case, in how an accent or a space
-   was typed, or by invisible characters. `i`, `ı`, `I` and `İ` are one letter, and U+2800, the blank
-   Braille pattern, is a space.
+   was typed, or by invisible characters. `i`, `ı`, `I` and `İ` are one letter, and U+2800, the
+   blank Braille pattern, is a space.
 6. The sequence has every vehicle once, urgent or not, at its own port, and never tells one to drive
    off while another is still in its way.
 7. A manifest that breaks no rule is never rejected, and every error points to a line that is at
@@ -28,8 +28,8 @@
 - Statements may be mixed, and a name may be used above its declaration. Only the order of the ports
   and of the lanes affects the verdict.
 - A manifest may have no vehicles, and a `segregate` line may be repeated.
-- Only an ordinary space or a tab separates a line's words, so U+2800 doesn't. A tab inside quotes is
-  read as a space.
+- Only an ordinary space or a tab separates a line's words, so U+2800 doesn't. A tab inside quotes
+  is read as a space.
 - A control character or a text direction mark rejects its line, even in a comment. Tabs, CR LF line
   endings and a byte order mark are fine.
 - A distance may be written as `.5` or `5.`, and may have zeros after its third decimal. Bumpers may
@@ -41,8 +41,8 @@
 - Every character of a group's name counts in deciding whether a `+` is inside it, even a space or
   one that can't be seen. So `group "F+ "` is refused.
 - A name is only declared twice by two ports, two lanes, two groups or two vehicles. Where a space
-  stands does count, so `"B AB 12"` and `"BA B 12"` are two names. A dot that's typed as an accent on
-  any `i` doesn't, since that's how `İ` is typed in two parts.
+  stands does count, so `"B AB 12"` and `"BA B 12"` are two names. A dot that's typed as an accent
+  on any `i` doesn't, since that's how `İ` is typed in two parts.
 
 ### Errors
 
@@ -67,7 +67,7 @@
 
 ### Time and memory
 
-- A sound deck of 200,000 vehicles, with rules of up to 48 m, takes a few seconds at most, apart from
-  the shapes that README.md lists as slower.
+- A sound deck of 200,000 vehicles, with rules of up to 48 m, takes a few seconds at most, apart
+  from the shapes that README.md lists as slower.
 - Rejecting 800 vehicles with mixed loads, for 31,840 forbidden pairs, takes under 200 MB, however
   many rules each pair breaks.

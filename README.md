@@ -1,9 +1,37 @@
 # deckcheck
 
-Reads a ferry's vehicle deck manifest and prints the unloading sequence, port by port. It rejects a
-plan that traps a vehicle or puts incompatible cargo together, and says which lines are at fault.
+deckcheck is a command that a ferry's loading officer runs before sailing. It reads the vehicle
+deck's manifest and prints the unloading sequence, port by port. If the plan traps a vehicle or puts
+incompatible cargo together, it rejects the manifest and says which lines are at fault.
 
-    $ stet build
+Before you rely on it, read [what it can't catch](#what-it-cant-catch).
+
+## Checking a manifest
+
+Run `stet build` in this folder, which writes the program to `tmp/main`. Then give it a manifest:
+
+    $ cat examples/islands.manifest
+    # The ports, in calling order.
+    port Coll
+    port Tiree
+    port "Castle Bay"
+
+    # The lanes, in order across the deck.
+    lane A
+    lane B
+
+    # The segregation table.
+    group cars
+    group fuel
+    group livestock
+    segregate fuel livestock
+
+    # Positions are in metres, from the exit to the vehicle's front.
+    vehicle Sheep      lane A at 0    length 9    to Coll         cargo livestock
+    vehicle "SK21 ABC" lane A at 9.5  length 4.3  to Tiree        cargo cars
+    vehicle Camper     lane A at 14.5 length 7    to "Castle Bay" cargo cars
+    vehicle Post       lane B at 0    length 5.5  to Coll         cargo cars
+    vehicle Tanker     lane B at 10   length 12   to Tiree        cargo fuel
     $ tmp/main examples/islands.manifest
     Coll: 2 vehicles
       1.  Sheep  lane A  0 m  livestock
@@ -17,8 +45,7 @@ plan that traps a vehicle or puts incompatible cargo together, and says which li
       1.  Camper  lane A  14.5 m  cars
 
 At each port any [urgent vehicles](#urgent-vehicles) go first. Then the lanes unload in the order
-they're declared, each starting from the exit. To build a copy to install, run
-`stet release -o out/deckcheck`.
+they're declared, each starting from the exit.
 
 Give `-` to read standard input. Here the tanker is moved up beside the sheep:
 
@@ -29,21 +56,22 @@ Give `-` to read standard input. Here the tanker is moved up beside the sheep:
 It exits with 0 if the manifest passes, 1 if it's rejected, 2 if the command line is wrong or the
 file can't be read, and 3 if the sequence can't be written. Errors go to standard error.
 
-## The manifest
+To build a copy to install, run `stet release -o out/deckcheck`.
+
+## Writing a manifest
 
 A manifest is UTF-8 text with one statement on each line.
-[examples/islands.manifest](examples/islands.manifest) is a whole one.
 
 | Statement | Meaning |
 |-|-|
-| `port NAME` | The next port of call. |
-| `lane NAME` | The next lane across the deck. It adjoins the one declared before it, so list empty lanes too. |
-| `lane NAME width METRES` | The same, with its width. If any rule has distances, every lane needs one. |
-| `group NAME` | A cargo group in the segregation table. Harmless cargo needs a group too. |
-| `segregate GROUP GROUP` | A plain rule: these two can't be neighbors. |
+| `port NAME` | This is the next port of call. |
+| `lane NAME` | This is the next lane across the deck. It adjoins the one declared before it, so list empty lanes too. |
+| `lane NAME width METRES` | This also gives the lane's width. If any rule has distances, every lane needs one. |
+| `group NAME` | This declares a cargo group in the segregation table. Harmless cargo needs a group too. |
+| `segregate GROUP GROUP` | This is a plain rule: these two can't be neighbors. |
 | `segregate GROUP GROUP along METRES across METRES` | These two have to be that far apart along the deck, or else that far apart across it. |
-| `vehicle NAME lane LANE at METRES length METRES to PORT cargo GROUP` | A vehicle. `at` is the distance from the exit to its front. |
-| `vehicle ... cargo GROUP + GROUP` | A vehicle with a mixed load, of any number of groups. Each `+` stands alone. |
+| `vehicle NAME lane LANE at METRES length METRES to PORT cargo GROUP` | This parks a vehicle. `at` is the distance from the exit to its front. |
+| `vehicle ... cargo GROUP + GROUP` | This vehicle has a mixed load, of any number of groups. Each `+` stands alone. |
 | `urgent NAME` | This vehicle leaves first at its port, or as soon as its lane is clear. |
 
 - Distances have at most three decimals. All but `at` have to be more than 0.
@@ -51,6 +79,9 @@ A manifest is UTF-8 text with one statement on each line.
 - A group's name can't have a `+` inside it, as `fuel+cars` does, since that reads as a mixed load.
   It may start or end with one, as `F+` does. Other names may have a `+` anywhere.
 - A line that starts with `#` is a comment, and so is whatever follows a `#` that stands alone.
+
+### Keeping cargo apart
+
 - Two vehicles are neighbors if they're in one lane with no vehicle between them, however wide the
   gap, or in adjoining lanes and overlapping by any length.
 - Their gap *along* runs from the rear of the one nearer the exit to the other's front, whatever
@@ -62,10 +93,25 @@ A manifest is UTF-8 text with one statement on each line.
 - Every group of a load counts against other vehicles. Nor may one vehicle carry two different
   groups that any rule names together.
 
-With `segregate fuel hay along 6 across 3` on line 5, and `segregate paint bleach` on line 7:
+In this manifest the tanker is too close to the hay, and the lorry's own load breaks a rule:
 
-    deck:10: Tanker (fuel) is 2 m along and 0 m across from Bales (hay, line 9), but line 5 needs 6 m along or 3 m across
-    deck:11: Lorry (paint + bleach) carries groups that line 7 segregates
+    $ cat examples/distances.manifest
+    port Coll
+    lane A width 3
+    lane B width 3
+    group fuel
+    group hay
+    group paint
+    group bleach
+    segregate fuel hay along 6 across 3
+    segregate paint bleach
+    vehicle Bales  lane A at 0  length 10 to Coll cargo hay
+    vehicle Tanker lane A at 12 length 12 to Coll cargo fuel
+    vehicle Lorry  lane B at 0  length 12 to Coll cargo paint + bleach
+    $ tmp/main - < examples/distances.manifest
+    -:11: Tanker (fuel) is 2 m along and 0 m across from Bales (hay, line 10), but line 8 needs 6 m along or 3 m across
+    -:12: Lorry (paint + bleach) carries groups that line 9 segregates
+    deckcheck: the manifest is rejected, with 2 errors
 
 ### Urgent vehicles
 
@@ -75,8 +121,19 @@ stand above or below its vehicle's. It may be repeated, and the earliest counts.
 vehicle has, spelled exactly, is an error. Being urgent excuses a vehicle from no rule.
 
 **A vehicle can't drive through another,** so any that are parked ahead of an urgent one in its lane
-are listed just before it, urgent or not. With `urgent Ambulance`:
+are listed just before it, urgent or not. Here the bus has to leave before the ambulance can:
 
+    $ cat examples/urgent.manifest
+    port Coll
+    lane A
+    lane B
+    group cars
+    vehicle Post      lane A at 0  length 5  to Coll cargo cars
+    vehicle Bus       lane B at 0  length 12 to Coll cargo cars
+    vehicle Ambulance lane B at 13 length 6  to Coll cargo cars
+    vehicle Taxi      lane B at 20 length 4  to Coll cargo cars
+    urgent Ambulance
+    $ tmp/main examples/urgent.manifest
     Coll: 4 vehicles
       1.  Bus        lane B   0 m  cars
       2.  Ambulance  lane B  13 m  cars
@@ -85,31 +142,49 @@ are listed just before it, urgent or not. With `urgent Ambulance`:
 
 ## Limits
 
-- Nothing marks the end of a manifest, so a file that was cut short is judged on what's left. It can
-  pass if a rule, a vehicle or part of a load was lost.
-- A plain rule ignores gaps. Two vehicles in a lane are neighbors at any distance, until another
-  stands between them. Use a rule with distances to give metres.
-- A plain rule ignores corners. Vehicles in adjoining lanes that only meet corner to corner aren't
-  neighbors.
+### What it can't catch
+
+Each of these can let a dangerous plan pass without a warning.
+
+- **Nothing marks the end of a manifest,** so a file that was cut short is judged on what's left. It
+  can pass if a rule, a vehicle or part of a load was lost.
+- **A plain rule ignores gaps.** Two vehicles in a lane are neighbors at any distance, until another
+  stands between them, however short it is. Use a rule with distances to give metres.
+- **A plain rule ignores corners.** Vehicles in adjoining lanes that only meet corner to corner
+  aren't neighbors.
+- **Accents and punctuation make different names.** `BO` and `BÖ` are two names, as are `καύσιμα`
+  and `ΚΑΥΣΙΜΑ`. If both are declared as groups, a rule about one doesn't cover the other.
+- **So do letters or dashes that only look alike.** If `fuel` and a `fuel` with a Cyrillic letter
+  are both declared, a rule about one doesn't cover the other.
+- **Lanes adjoin in the order they're declared,** whatever their names. After `lane 1`, `lane 3` and
+  `lane 2`, lanes 1 and 2 aren't side by side.
+- **The deck has no length or width,** so a lost decimal point isn't noticed. A bus that's typed as
+  `at 1050` for `at 10.50` no longer traps the van at 20 m.
+- **A `#` that stands alone cuts short a name without quotes.** `cargo fuel # 2` is read as
+  `cargo fuel`, even if `"fuel # 2"` is a group too.
+
+### What a manifest can't say
+
 - There's one exit end. Every lane empties through it, at every port.
 - A second call at a port needs its own name, such as `Coll` and `"Coll (return)"`.
 - A name can't be declared again in another case, or with other blanks or invisible characters. For
-  that, `i`, `ı`, `I` and `İ` are one letter, so `sır` and `sir` clash. But other accents and
-  punctuation count, so `BO` and `BÖ` are two names, as are `καύσιμα` and `ΚΑΥΣΙΜΑ`. If both are
-  declared as groups, a rule about one doesn't cover the other.
-- Letters or dashes that only look alike make different names. If `fuel` and a `fuel` with a
-  Cyrillic letter are both declared, a rule about one doesn't cover the other.
+  that, `i`, `ı`, `I` and `İ` are one letter, so `sır` and `sir` clash.
+
+### Time and memory
+
+These only matter on decks far larger than a ferry's.
+
 - A sound deck of 200,000 vehicles takes about a second. If half of them carry the same loads of 40
   groups, under 1,600 rules, it takes 2 to 4 s and 1 GB. Four shapes of sound deck that size are
   slower, and take longer still as these numbers grow:
-  - Loads that each have to keep away from a hundred or more groups, which are all common on the
-    deck. With loads of 100 groups and 10,000 rules, it takes about 7 s.
-  - Loads that nearly all differ, and each come under hundreds of rules. With about 35 groups in a
+  - Each load has to keep away from a hundred or more groups, which are all common on the deck. With
+    loads of 100 groups and 10,000 rules, it takes about 7 s.
+  - The loads nearly all differ, and each comes under hundreds of rules. With about 35 groups in a
     load and 1,600 rules, it takes about 5 s, or up to 12 s if the rules' distances differ too.
-  - Large loads, where the rules name more than 4,096 groups in all. Every two groups of a load may
-    then be looked up, which adds a few seconds with 40 in a load.
-  - Thousands of rules on the same groups, none of which covers another, with tiny vehicles in tiny
-    lanes just outside each one. With 4,000 rules, it takes about 10 s.
+  - The loads are large, and the rules name more than 4,096 groups in all. Every two groups of a
+    load may then be looked up, which adds a few seconds with 40 in a load.
+  - The same groups have thousands of rules, none of which reaches as far as another both ways, and
+    tiny vehicles in tiny lanes stand just outside each one. With 4,000 rules, it takes about 10 s.
 - Every forbidden pair gets an error, so a deck with millions of them takes far longer, and about
   0.5 GB of memory for each million. An error spells out both loads, so long ones take more. How
   many rules a pair breaks adds no memory.
@@ -145,24 +220,25 @@ These are proved for any input, apart from the jobs that are listed after them:
 - **Every error is on a line that's at fault,** unless it's about a missing port or lane. An error
   about two vehicles gives the other's line too. One about a forbidden pair or load gives the line
   of the earliest rule that's broken.
-- **Each line that can't be read gets an error.** Once all can be read, so does each line that uses an
-  undeclared name, declares one again, repeats a group in a load or lacks a width that's needed.
+- **Each line that can't be read gets an error.** Once all can be read, so does each line that uses
+  an undeclared name, declares one again, repeats a group in a load or lacks a width that's needed.
 - **The exit code follows the verdict.** It's 1 just when the manifest is rejected. Apart from
   `--help`, it's 0 just when the sequence was written, and nothing else goes to standard output.
 - **It can't crash on a panic, or loop forever on a manifest,** though it can run out of memory.
 
 These jobs are only tested:
 
-- Laying out the printed sheet. Each port's heading and rows are proved, but not writing a position
-  in metres, or turning the rows into lines of text.
-- Deciding which characters are control characters or invisible, and which names count as the same.
-- Printing the errors in order, as `FILE:LINE: message`, and the rest of what they say. That
-  includes the other vehicle's name, the size of the gaps, and the line in "already declared on
-  line N".
-- Listing every overlap, trap, forbidden load and forbidden pair, once each, as NOTES.md says. It's
-  proved that a plan with any of them gets at least one error.
-- How long it takes. Its memory is only measured by hand.
-- The command line, opening the file, and exit codes 2 and 3.
+- The layout of the printed sheet is tested. Each port's heading and rows are proved, but not
+  writing a position in metres, or turning the rows into lines of text.
+- Tests check which characters are control characters or invisible, and which names count as the
+  same.
+- Tests check that the errors are printed in order, as `FILE:LINE: message`, and the rest of what
+  they say. That includes the other vehicle's name, the size of the gaps, and the line in "already
+  declared on line N".
+- Tests check that every overlap, trap, forbidden load and forbidden pair is listed, once each, as
+  NOTES.md says. It's proved that a plan with any of them gets at least one error.
+- The command line, opening the file, and exit codes 2 and 3 are tested.
+- How long it takes is tested. Its memory is only measured by hand.
 
 The tests compare whole answers, apart from their padding, with those of a separate model. Its
 random manifests have distances in millimetres, awkward, undeclared and repeated names, urgent

@@ -3,6 +3,8 @@ import tasks
 import server/scenarios { CommandResult, run_command, start_command, write_file }
 
 const islands: Str = embed "../examples/islands.manifest"
+const distances_example: Str = embed "../examples/distances.manifest"
+const urgent_example: Str = embed "../examples/urgent.manifest"
 
 const islands_sequence = """
   Coll: 2 vehicles
@@ -45,6 +47,32 @@ test "a rejected manifest gives its errors and no sequence" with scenarios {
         moved:19: Camper (for Coll) is trapped behind SK21 ABC (for Tiree, line 18)
         moved:21: Tanker (fuel) is alongside Sheep (livestock, line 17), which line 14 forbids
         deckcheck: the manifest is rejected, with 2 errors
+
+        """,
+    }
+  })
+}
+
+// README.md shows these two as well as the islands.
+test "the other examples give the answers that README.md shows" with scenarios {
+  with_tool(() => {
+    expect run_command("-", input: distances_example) == CommandResult {
+      exit_code: 1,
+      stderr: """
+        -:11: Tanker (fuel) is 2 m along and 0 m across from Bales (hay, line 10), but line 8 needs 6 m along or 3 m across
+        -:12: Lorry (paint + bleach) carries groups that line 9 segregates
+        deckcheck: the manifest is rejected, with 2 errors
+
+        """,
+    }
+
+    expect run_command("-", input: urgent_example) == CommandResult {
+      stdout: """
+        Coll: 4 vehicles
+          1.  Bus        lane B   0 m  cars
+          2.  Ambulance  lane B  13 m  cars
+          3.  Post       lane A   0 m  cars
+          4.  Taxi       lane B  20 m  cars
 
         """,
     }
