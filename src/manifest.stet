@@ -43,8 +43,6 @@ pub fn resolve(draft: Draft) -> Manifest fails Rejected {
   problems = find_mistakes(draft)
   if not problems.is_empty() { fail Rejected.in_line_order(problems) }
 
-  prove every entry in draft.vehicles { not has_mistake(draft, entry.line) }
-  prove every lane in draft.lanes { not has_mistake(draft, lane.line) }
   segregation = Table { rules: draft.rules, lane_widths: lane_widths(draft) }
   urgent = draft.urgent.map(mention => mention.name)
   Manifest {

@@ -143,7 +143,6 @@ fn check_against_one_group(
 
   reach = joint_reach(rule_sets)
   for at, footprint in footprints {
-    invariant found.extends(old found)
     invariant every a in footprints[..at] {
       every b in carriers.footprints {
         every rule in rules { has_if_too_close(found.clashes, layout, a, b, rule) }
@@ -177,7 +176,6 @@ fn check_one_vehicle(
 
   near = carriers.within(reach, a.area)
   for at, other in near {
-    invariant found.extends(old found)
     invariant every b in near[..at] {
       every rule in rules { has_if_too_close(found.clashes, layout, a, b, rule) }
     }
@@ -205,7 +203,6 @@ fn add_pair(
   proof gaps_between_areas(layout, a, b)
   gaps = a.area.gaps_to(b.area)
   rule = earliest_broken(rule_sets, gaps) else panic("the pair breaks a rule")
-  prove is_too_close(layout, a, b, rule)
   shortfall = Shortfall {
     along: Metres.units(Int(gaps.along)),
     across: Metres.units(Int(gaps.across)),

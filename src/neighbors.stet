@@ -39,7 +39,6 @@ fn find_nose_to_tail(edit found: Findings, deck: Deck, plain: Lookup) {
   }
 
   for at in 1..deck.vehicles.size {
-    invariant found.extends(old found)
     invariant every i in 1..at {
       deck.vehicles[i - 1].lane != deck.vehicles[i].lane
         or has_if_covered(found.clashes, deck.vehicles[i - 1], deck.vehicles[i], plain.rules)
@@ -64,7 +63,6 @@ fn find_alongside(edit found: Findings, deck: Deck, plain: Lookup) {
   }
 
   for at, first in deck.vehicles {
-    invariant found.extends(old found)
     invariant every a in deck.vehicles[..at] {
       every b in deck.vehicles {
         if are_alongside(a, b) { has_if_covered(found.clashes, a, b, plain.rules) }

@@ -97,9 +97,6 @@ pub proof fn no_urgent_name_is_misspelled(input: [u8], draft: Draft, line: Int) 
     }
 
   prove not has_mistake(draft, line)
-  urgent = draft.urgent.first_where(urgent => urgent.line == line) else return
-  entry = draft.vehicles.first_where(entry => entry.name == urgent.name) else return
-  prove lines_with("vehicle", lines, lines.size).has(entry.line)
 }
 
 // Another would be a mixed load that passes as one group, which no rule on its parts covers. Join
